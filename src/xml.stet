@@ -1,0 +1,244 @@
+// Reads XML one tag or run of text at a time, and checks that it's well formed.
+//
+// A mistake in a character or a reference is noted in `problems`, and the text is kept as it was
+// written. A mistake in the markup fails with a Problem, since what follows could belong anywhere.
+import scan
+import ./problems { Problem, error }
+import ./xml_chars { spaces }
+
+pub data Tag { name: Str, attributes: Map<Str, Text>, offset: Size }
+
+// `offset` is where the text first has something other than a space.
+pub type Content = element(Tag) | text(Text, offset: Size)
+
+pub type Reader {
+  pub problems: List<Problem> = [],
+  input: scan.Scanner,
+  open_names: List<Str> = [],
+  is_in_empty_tag: Bool = false,
+}
+
+pub fn Reader.new(text: Str) -> Reader { Reader { input: scan.new(text) } }
+
+// Reads up to the root element's start tag, and returns that.
+pub fn Reader.read_root(edit self) -> Tag {
+  @check_characters()
+  @skip_filler()
+  if @input.is_at_end() { fail error(@input.offset(), "the file has no root element") }
+  if not @input.rest.starts_with("<") { fail @expected("a root element") }
+  @read_start_tag()
+}
+
+// Returns the next part of the innermost open element, or none once it has read that one's end tag.
+pub fn Reader.next(edit self) -> Content? {
+  if @is_in_empty_tag {
+    @is_in_empty_tag = false
+    return none
+  }
+
+  while @skip_comment() or @skip_instruction() {}
+  if @input.is_at_end() or @input.rest.starts_with("</") {
+    @read_end_tag()
+    return none
+  }
+
+  start = @input.offset()
+  if @input.eat("<![CDATA[") {
+    return :text(@read_until("]]>", start, "CDATA section"), start)
+  }
+
+  if @input.rest.starts_with("<") { return :element(@read_start_tag()) }
+  offset = @input.text.bytes.skip(start, spaces)
+  :text(@read_text(), offset)
+}
+
+// Reads past the end tag of the innermost open element.
+pub fn Reader.skip_element(edit self) {
+  var depth = 1
+  while depth > 0 {
+    match @next() {
+      some(:element(_)) => depth += 1
+      some(:text(_, _)) => {}
+      none => depth -= 1
+    }
+  }
+}
+
+// Checks what follows the root element.
+pub fn Reader.finish(edit self) {
+  @skip_filler()
+  if not @input.is_at_end() { fail @expected("nothing after the root element") }
+}
+
+fn Reader.check_characters(edit self) {
+  var offset = 0
+  for char in @input.text.chars {
+    if not xml_chars.is_allowed(char) {
+      code = Int(char).hex(4).upper_ascii()
+      @problems.push(error(offset, "XML doesn't allow the character U+{code}"))
+    }
+
+    offset += char.utf8_size()
+  }
+}
+
+fn Reader.read_start_tag(edit self) -> Tag {
+  offset = @input.offset()
+  _ = @input.eat("<")
+  name = @read_name("a name after < (write &lt; for the character)")
+  attributes = @read_attributes()
+  @is_in_empty_tag = @input.eat("/>")
+  if not @is_in_empty_tag {
+    @read_exactly(">")
+    @open_names.push(name)
+  }
+
+  Tag { name, attributes, offset }
+}
+
+fn Reader.read_end_tag(edit self) {
+  open_name = @open_names.pop() else panic("`next` is only called inside an element")
+  offset = @input.offset()
+  if not @input.eat("</") { fail @expected("</{open_name}>") }
+  name = @read_name("a name after </")
+  if name != open_name {
+    fail error(offset, "expected </{open_name}>, but found </{name}>")
+  }
+
+  @input.skip_while(spaces)
+  @read_exactly(">")
+}
+
+fn Reader.read_attributes(edit self) -> Map<Str, Text> {
+  var attributes = Map<Str, Text>()
+  while not @input.eat_while(spaces).is_empty() and @is_at_name() {
+    offset = @input.offset()
+    name = @read_name("an attribute")
+    if attributes.has(name) { fail error(offset, "the attribute {name} is given twice") }
+    @input.skip_while(spaces)
+    @read_exactly("=")
+    @input.skip_while(spaces)
+    attributes[name] = @read_value()
+  }
+
+  attributes
+}
+
+const value_stops = ascii_set("\"'<&\t\n")
+
+fn Reader.read_value(edit self) -> Text {
+  quote = if @input.rest.starts_with("'") { "'" } else { "\"" }
+  if not @input.eat(quote) { fail @expected("a value in quotes") }
+  var value = ""
+  loop {
+    value.add(@input.eat_until_one_of(value_stops))
+    if @input.eat(quote) { return value }
+    match @input.peek() {
+      some('<') | none => fail @expected("a closing quote")
+      some('&') => @read_reference(edit value)
+      some(char) => {
+        _ = @input.next()
+        value.push_char(if char.is_space() { ' ' } else { char })
+      }
+    }
+  }
+}
+
+const text_stops = ascii_set("<&]")
+
+fn Reader.read_text(edit self) -> Text {
+  var text = ""
+  loop {
+    text.add(@input.eat_until_one_of(text_stops))
+    if @input.rest.starts_with("]]>") {
+      @problems.push(error(@input.offset(), "]]> has to be written as ]]&gt;"))
+    }
+
+    if @input.eat("]") {
+      text.add("]")
+    } else if @input.rest.starts_with("&") {
+      @read_reference(edit text)
+    } else {
+      return text
+    }
+  }
+}
+
+fn Reader.read_reference(edit self, edit text: Text) {
+  offset = @input.offset()
+  _ = @input.eat("&")
+  name = @input.eat_chars_while(char => char == '#' or xml_chars.can_continue_name(char))
+  is_reference = not name.is_empty() and @input.eat(";")
+  if is_reference and xml_chars.resolve(name) is some(char) { return text.push_char(char) }
+
+  text.add(@input.text_since(offset))
+  @problems.push(
+    if not is_reference {
+      error(offset, "& has to be written as &amp;")
+    } else if name.has('#') {
+      error(offset, "&{name}; isn't a character that XML allows")
+    } else {
+      error(offset, "the entity &{name}; isn't defined")
+    }
+  )
+}
+
+// Skips what may come before and after the root element.
+fn Reader.skip_filler(edit self) {
+  @input.skip_while(spaces)
+  while @skip_comment() or @skip_instruction() { @input.skip_while(spaces) }
+}
+
+// Returns whether there was one.
+fn Reader.skip_comment(edit self) -> Bool {
+  start = @input.offset()
+  if not @input.eat("<!--") { return false }
+  comment = @read_until("-->", start, "comment")
+  if comment.contains("--") or comment.ends_with("-") {
+    @problems.push(error(start, "a comment can't contain --"))
+  }
+
+  true
+}
+
+// Skips a processing instruction, and returns whether there was one.
+fn Reader.skip_instruction(edit self) -> Bool {
+  start = @input.offset()
+  if not @input.eat("<?") { return false }
+  if @read_name("a name after <?").equals_no_case_ascii("xml") {
+    @problems.push(error(start, "an XML declaration is <?xml, at the very start of the file"))
+  }
+
+  if not @input.rest.starts_with("?>") { @read_spaces() }
+  _ = @read_until("?>", start, "processing instruction")
+  true
+}
+
+fn Reader.is_at_name(self) -> Bool {
+  @input.peek() is some(char) and xml_chars.can_start_name(char)
+}
+
+fn Reader.read_name(edit self, description: Str) -> Str {
+  if not @is_at_name() { fail @expected(description) }
+  @input.eat_chars_while(xml_chars.can_continue_name)
+}
+
+fn Reader.read_spaces(edit self) {
+  if @input.eat_while(spaces).is_empty() { fail @expected("a space") }
+}
+
+fn Reader.read_exactly(edit self, token: Str) {
+  if not @input.eat(token) { fail @expected(token) }
+}
+
+// Reads past `end`, and returns what came before it.
+fn Reader.read_until(edit self, end: Str, start: Size, construct: Str) -> Str {
+  content = @input.eat_until_text(end)
+  if not @input.eat(end) { fail error(start, "this {construct} has no closing {end}") }
+  content
+}
+
+fn Reader.expected(self, description: Str) -> Problem {
+  ending = if @input.is_at_end() { ", but the file ends" } else { "" }
+  error(@input.offset(), "expected {description}{ending}")
+}

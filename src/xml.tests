@@ -1,0 +1,77 @@
+// Returns the document with each element as `name[attributes](content)`, and then its problems.
+fn outline(document: Str) -> List<Text> {
+  var reader = Reader(document), tree = ""
+  {
+    add_element(edit reader, reader.read_root(), edit tree)
+    reader.finish()
+  } catch problem {
+    reader.problems.push(problem)
+  }
+
+  [tree] + problems.describe(reader.problems, document)
+}
+
+fn add_element(edit reader: Reader, tag: Tag, edit tree: Text) {
+  tree.add(tag.name)
+  for name, value in tag.attributes { tree.add("[{name}={value}]") }
+  tree.add("(")
+  while reader.next() is some(content) {
+    match content {
+      :element(child) => add_element(edit reader, child, edit tree)
+      :text(text, _) => tree.add(text)
+    }
+  }
+
+  tree.add(")")
+}
+
+test "well-formed XML keeps its text, and has no problems" {
+  expect outline("<a>  x <b/>\n<é-1 >y</é-1 > </a>\n") == ["a(  x b()\né-1(y) )"]
+  expect outline("<a>&lt;&amp;amp;&#233;&#x1F600;&#13; ] ]] ></a>") == ["a(<&amp;é😀\r ] ]] >)"]
+  expect outline("<a>x<![CDATA[ <b>&amp; ]]]>y</a>") == ["a(x <b>&amp; ]y)"]
+  expect outline("<!-- c --><?p q?> <a>x<!-- <b> -->y<?p?>z</a><!---->") == ["a(xyz)"]
+  expect outline(`<a p = '">' q="'&quot;" r=""/>`) == [`a[p=">][q='"][r=]()`]
+  expect outline("<a p='1\n\t2&#10;'/>") == ["a[p=1  2\n]()"]
+}
+
+test "a bad character or reference is reported, and kept as it was written" {
+  expect outline("<a>R&D &nbsp; &#1; \u{1b} ]]> &;</a>") == [
+    "a(R&D &nbsp; &#1; \u{1b} ]]> &;)",
+    "1:5: error: & has to be written as &amp;",
+    "1:8: error: the entity &nbsp; isn't defined",
+    "1:15: error: &#1; isn't a character that XML allows",
+    "1:20: error: XML doesn't allow the character U+001B",
+    "1:22: error: ]]> has to be written as ]]&gt;",
+    "1:26: error: & has to be written as &amp;",
+  ]
+}
+
+fn problems_in(document: Str) -> Text { outline(document)[1..].join("; ") }
+
+test problems_in {
+  ""                   => "1:1: error: the file has no root element"
+  "text"               => "1:1: error: expected a root element"
+  "<a><b></a>"         => "1:7: error: expected </b>, but found </a>"
+  "<a>\n<b>x"          => "2:5: error: expected </b>, but the file ends"
+  "<a>1 < 2</a>"       => "1:7: error: expected a name after < (write &lt; for the character)"
+  "<a/><a/>"           => "1:5: error: expected nothing after the root element"
+  "<a p=1/>"           => "1:6: error: expected a value in quotes"
+  "<a p/>"             => "1:5: error: expected ="
+  "<a p='1'q='2'/>"    => "1:9: error: expected >"
+  "<a p='1' p='2'/>"   => "1:10: error: the attribute p is given twice"
+  "<a p='1></a>"       => "1:9: error: expected a closing quote"
+  "<a><!-- x</a>"      => "1:4: error: this comment has no closing -->"
+  "<a><!-- -- --></a>" => "1:4: error: a comment can't contain --"
+  "<a><![CDATA[x</a>"  => "1:4: error: this CDATA section has no closing ]]>"
+  "<a><?p=?></a>"      => "1:7: error: expected a space"
+  " <?xml ?><a/>"      => "1:2: error: an XML declaration is <?xml, at the very start of the file"
+}
+
+test "an element is skipped whole, however deep it is" {
+  document = "<a><b>" + "<c>".repeat(50_000) + "<d/>" + "</c>".repeat(50_000) + "</b>x</a>"
+  var reader = Reader(document)
+  _ = reader.read_root()
+  _ = reader.next()
+  reader.skip_element()
+  expect reader.next() is some(:text("x", _))
+}
