@@ -3,8 +3,11 @@
 // A mistake in a character or a reference is noted in `problems`, and the text is kept as it was
 // written. A mistake in the markup fails with a Problem, since what follows could belong anywhere.
 import scan
-import ./problems { Problem, error }
+import ./problems { Problem, error, unsupported, warning }
+import ./source { Source }
 import ./xml_chars { spaces }
+
+part xml_prolog
 
 pub data Tag { name: Str, attributes: Map<Str, Text>, offset: Size }
 
@@ -13,17 +16,19 @@ pub type Content = element(Tag) | text(Text, offset: Size)
 
 pub type Reader {
   pub problems: List<Problem> = [],
+  file: read Source,
   input: scan.Scanner,
   open_names: List<Str> = [],
   is_in_empty_tag: Bool = false,
+  has_doctype: Bool = false,
 }
 
-pub fn Reader.new(text: Str) -> Reader { Reader { input: scan.new(text) } }
+pub fn Reader.new(file: Source) -> Reader { Reader { file, input: scan.new(file.text) } }
 
 // Reads up to the root element's start tag, and returns that.
 pub fn Reader.read_root(edit self) -> Tag {
+  @read_prolog()
   @check_characters()
-  @skip_filler()
   if @input.is_at_end() { fail error(@input.offset(), "the file has no root element") }
   if not @input.rest.starts_with("<") { fail @expected("a root element") }
   @read_start_tag()
@@ -177,6 +182,8 @@ fn Reader.read_reference(edit self, edit text: Text) {
       error(offset, "& has to be written as &amp;")
     } else if name.has('#') {
       error(offset, "&{name}; isn't a character that XML allows")
+    } else if @has_doctype {
+      unsupported(offset, "entities from a DTD aren't expanded, so &{name}; is kept as written")
     } else {
       error(offset, "the entity &{name}; isn't defined")
     }

@@ -1,6 +1,7 @@
 // Returns the document with each element as `name[attributes](content)`, and then its problems.
-fn outline(document: Str) -> List<Text> {
-  var reader = Reader(document), tree = ""
+fn outline(document: [u8]) -> List<Text> {
+  file = source.decode(document)
+  var reader = Reader(file), tree = ""
   {
     add_element(edit reader, reader.read_root(), edit tree)
     reader.finish()
@@ -8,7 +9,7 @@ fn outline(document: Str) -> List<Text> {
     reader.problems.push(problem)
   }
 
-  [tree] + problems.describe(reader.problems, document)
+  [tree] + problems.describe(reader.problems, file.text)
 }
 
 fn add_element(edit reader: Reader, tag: Tag, edit tree: Text) {
@@ -46,7 +47,7 @@ test "a bad character or reference is reported, and kept as it was written" {
   ]
 }
 
-fn problems_in(document: Str) -> Text { outline(document)[1..].join("; ") }
+fn problems_in(document: [u8]) -> Text { outline(document)[1..].join("; ") }
 
 test problems_in {
   ""                   => "1:1: error: the file has no root element"
@@ -69,9 +70,40 @@ test problems_in {
 
 test "an element is skipped whole, however deep it is" {
   document = "<a><b>" + "<c>".repeat(50_000) + "<d/>" + "</c>".repeat(50_000) + "</b>x</a>"
-  var reader = Reader(document)
+  file = source.decode(document.bytes)
+  var reader = Reader(file)
   _ = reader.read_root()
   _ = reader.next()
   reader.skip_element()
   expect reader.next() is some(:text("x", _))
+}
+
+test "a declaration is checked" {
+  expect outline(`<?xml version="1.0" encoding='utf-8' standalone="no" ?><a/>`) == ["a()"]
+  expect outline(`<?xml version="1.0" encoding="US-ASCII"?><a/>`) == ["a()"]
+  expect outline(`<?xml-stylesheet href="a"?><a/>`) == ["a()"]
+  expect problems_in("<?xml ?><a/>") == "1:1: error: the XML declaration has no version"
+  expect problems_in("<?xml version='1.1'?><a/>") == "1:1: unsupported: XML 1.1 is read as XML 1.0"
+  expect problems_in("<?xml version='1.0' encoding='UTF-16'?><a/>")
+    == "1:1: warning: the file says that it's UTF-16, but it's UTF-8"
+}
+
+test "text in the wrong encoding is never guessed at" {
+  expect outline(concat(["<a>\ncaf", [0xe9], "</a>"]))
+    == ["", "2:4: error: the bytes here aren't valid UTF-8"]
+  expect outline(concat(["<?xml version='1.0' encoding='ISO-8859-1'?><a>", [0xe9], "</a>"]))
+    == ["", "1:1: unsupported: the encoding ISO-8859-1 can't be read; convert the file to UTF-8"]
+  expect problems_in(['<', 0, 0, 0])
+    == "1:1: unsupported: the encoding UTF-32 can't be read; convert the file to UTF-8"
+}
+
+test "a DOCTYPE is skipped, and its entities aren't expanded" {
+  skipped = "1:1: warning: DTD validation is unsupported, so the DOCTYPE is ignored"
+  expect outline(`<!DOCTYPE a SYSTEM "a>b.dtd"><!-- c --><a/>`) == ["a()", skipped]
+  expect outline("<!DOCTYPE a [<!-- ]> ' --><?p ]>?><!ENTITY e ']>'>] >\n<a>&e;</a>") == [
+    "a(&e;)",
+    skipped,
+    "2:4: unsupported: entities from a DTD aren't expanded, so &e; is kept as written",
+  ]
+  expect problems_in("<!DOCTYPE a [<a/>") == "1:1: error: this DOCTYPE has no closing >"
 }
