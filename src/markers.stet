@@ -18,6 +18,7 @@ pub data Marker {
   x: Text? = none,     // A closer has none, and goes by its opener's.
   position: Size = 0,  // How many bytes of the segment's text come before it.
   offset: Size = 0,    // Where its element is in the file.
+  has_subflow: Bool = false,
 }
 
 // A closer belongs to the opener before it that has the same i. Other markers in between don't
