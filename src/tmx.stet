@@ -1,0 +1,161 @@
+// Reads the structure of a TMX document, and passes on its translation units one at a time.
+import ./problems { Problem, error, unsupported, warning }
+import ./segments { Segment }
+import ./source { Source }
+import ./xml { Reader, Tag }
+
+// `number` counts every <tu> from 1. The keys of `passages` come from `language_key`.
+pub data Unit { number: Int, id: Text?, passages: Map<Text, Segment> }
+
+pub data Summary {
+  unit_count: Int = 0,
+  units_by_language: Map<Text, Int> = Map(),
+  problems: List<Problem> = [],
+}
+
+// Language tags ignore case.
+pub fn language_key(tag: Str) -> Text { tag.trim().lower_ascii() }
+
+// Goes on after a mistake in the TMX. It stops at one in the XML's markup, and then `handle` has
+// had the units that ended before that.
+pub fn read<E>(file: Source, handle: fn(Unit) fails E) -> Summary {
+  var reader = Reader(file), summary = Summary {}
+  read_document(edit reader, edit summary, handle) catch Problem(problem) {
+    reader.problems.push(Problem { ..problem, message: "{problem.message} (reading stopped here)" })
+  }
+
+  Summary { ..summary, problems: take reader.problems }
+}
+
+fn read_document<E>(edit reader: Reader, edit summary: Summary, handle: fn(Unit) fails E) {
+  root = reader.read_root()
+  if root.name != "tmx" {
+    fail error(root.offset, "expected <tmx>, but found <{root.name}>")
+  }
+
+  check_version(edit reader, root)
+
+  var parts = List<Str>()
+  while next_child(edit reader, "tmx", ["header", "body"]) is some(tag) {
+    parts.push(tag.name)
+    if tag.name == "header" {
+      read_header(edit reader, tag)
+    } else {
+      read_body(edit reader, edit summary, handle)
+    }
+  }
+
+  if parts != ["header", "body"] {
+    reader.problems.push(error(root.offset, "<tmx> needs one <header> and then one <body>"))
+  }
+
+  reader.finish()
+}
+
+fn check_version(edit reader: Reader, root: Tag) {
+  match root.attributes.get("version") {
+    some("1.4" | "1.4b") => {}
+    some(version) => reader.problems.push(unsupported(root.offset, "TMX {version} is read as 1.4b"))
+    none => reader.problems.push(error(root.offset, "<tmx> has no version attribute"))
+  }
+}
+
+const header_attributes: List<Text> = [
+  "creationtool", "creationtoolversion", "segtype", "o-tmf", "adminlang", "srclang", "datatype",
+]
+
+fn read_header(edit reader: Reader, header: Tag) {
+  missing = header_attributes.filter(name => not header.attributes.has(name))
+  if not missing.is_empty() {
+    reader.problems.push(warning(header.offset, "<header> should have {missing.join(", ")}"))
+  }
+
+  while next_child(edit reader, "header", ["note", "prop", "ude"]) is some(tag) {
+    if tag.name == "ude" {
+      message = "the characters that <ude> defines are neither checked nor replaced"
+      reader.problems.push(unsupported(tag.offset, message))
+    }
+
+    reader.skip_element()
+  }
+}
+
+fn read_body<E>(edit reader: Reader, edit summary: Summary, handle: fn(Unit) fails E) {
+  while next_child(edit reader, "body", ["tu"]) is some(tag) {
+    unit = read_unit(edit reader, tag, summary.unit_count + 1)
+    summary.unit_count += 1
+    for language, _ in unit.passages { summary.units_by_language.increment(language) }
+    handle(unit)
+  }
+}
+
+fn read_unit(edit reader: Reader, tu: Tag, number: Int) -> Unit {
+  first_problem = reader.problems.size
+  var passages = Map<Text, Segment>(), has_variant = false
+  while next_child(edit reader, "tu", ["note", "prop", "tuv"]) is some(tag) {
+    if tag.name == "tuv" {
+      has_variant = true
+      read_variant(edit reader, tag, edit passages)
+    } else {
+      reader.skip_element()
+    }
+  }
+
+  if not has_variant { reader.problems.push(error(tu.offset, "<tu> has no <tuv>")) }
+  for edit problem in reader.problems[first_problem..] {
+    problem.message = "unit {number}: {problem.message}"
+  }
+
+  Unit { number, id: tu.attributes.get("tuid"), passages }
+}
+
+fn read_variant(edit reader: Reader, tuv: Tag, edit passages: Map<Text, Segment>) {
+  language = language_of(edit reader, tuv)
+  var segment: Segment? = none
+  while next_child(edit reader, "tuv", ["note", "prop", "seg"]) is some(tag) {
+    if tag.name != "seg" {
+      reader.skip_element()
+    } else if segment is none {
+      segment = segments.read_segment(edit reader)
+    } else {
+      reader.problems.push(error(tag.offset, "<tuv> has another <seg>, which is left out"))
+      reader.skip_element()
+    }
+  }
+
+  passage = take segment else return reader.problems.push(error(tuv.offset, "<tuv> has no <seg>"))
+  key = language else return
+  if passages.has(key) {
+    reader.problems.push(warning(tuv.offset, "only the unit's first {key} variant is printed"))
+  } else {
+    passages[key] = passage
+  }
+}
+
+fn language_of(edit reader: Reader, tuv: Tag) -> Text? {
+  if tuv.attributes.get("xml:lang") is some(tag) and not tag.is_blank() { return language_key(tag) }
+  if tuv.attributes.get("lang") is some(tag) and not tag.is_blank() {
+    reader.problems.push(warning(tuv.offset, "lang is deprecated, and is read as xml:lang"))
+    return language_key(tag)
+  }
+
+  reader.problems.push(error(tuv.offset, "<tuv> has no xml:lang"))
+  none
+}
+
+// Returns the next child that has one of these names, or none at the parent's end. Reports and
+// skips any other element, and any text.
+fn next_child(edit reader: Reader, parent: Str, names: [Str]) -> Tag? {
+  loop {
+    match take (try reader.next()) {
+      :element(tag) => {
+        if names.has(tag.name) { return tag }
+        reader.problems.push(error(tag.offset, "<{tag.name}> isn't allowed in <{parent}>"))
+        reader.skip_element()
+      }
+      :text(text, offset) => if not text.is_blank() {
+        reader.problems.push(error(offset, "text isn't allowed in <{parent}>"))
+      }
+    }
+  }
+}

@@ -1,0 +1,77 @@
+import ./samples { header, memory, variant }
+
+// Returns a line for each unit, and then one for each problem.
+fn outline(document: Str) -> List<Text> {
+  file = source.decode(document.bytes)
+  var lines = List<Text>()
+  summary = read(file, unit => {
+    passages = unit.passages.map((language, segment) => " {language}={segment.text}")
+    lines.push("{unit.number} {unit.id else "-"}{passages.join("")}")
+  })
+
+  lines + problems.describe(summary.problems, file.text)
+}
+
+test "each unit keeps its own variants, whatever their order and case" {
+  units = [
+    "<tu tuid='a'><note>n</note>{variant("EN-us", "one")}{variant("fr", "un")}</tu>",
+    "<tu><tuv xml:lang='fr'><prop type='p'>p</prop><seg>deux</seg></tuv></tu>",
+    "<tu>{variant("fr", "trois")} <tuv xml:lang='en-US'><seg/></tuv></tu>",
+  ]
+
+  expect outline(memory(units.join("\n")))
+    == ["1 a en-us=one fr=un", "2 - fr=deux", "3 - fr=trois en-us="]
+}
+
+test "a faulty unit keeps its number, and what can be read of it" {
+  units = [
+    "<tu/>",
+    "<tu><tuv><seg>lost</seg></tuv><tuv lang='fr'><seg>deux</seg></tuv></tu>",
+    "<tu><tuv xml:lang='fr'/>{variant("en", "a")}{variant("EN", "b")}</tu>",
+    "<tu> x<seg/><tuv xml:lang='en'><seg>c</seg><seg>d</seg></tuv></tu>",
+    "<tuv/><tu>{variant("en", "e<ept i='1'/>")}</tu>",
+  ]
+
+  expect outline(memory(units.join("\n"))) == [
+    "1 -",
+    "2 - fr=deux",
+    "3 - en=a",
+    "4 - en=c",
+    "5 - en=e",
+    "2:1: error: unit 1: <tu> has no <tuv>",
+    "3:5: error: unit 2: <tuv> has no xml:lang",
+    "3:31: warning: unit 2: lang is deprecated, and is read as xml:lang",
+    "4:5: error: unit 3: <tuv> has no <seg>",
+    "4:62: warning: unit 3: only the unit's first en variant is printed",
+    "5:6: error: unit 4: text isn't allowed in <tu>",
+    "5:7: error: unit 4: <seg> isn't allowed in <tu>",
+    "5:44: error: unit 4: <tuv> has another <seg>, which is left out",
+    "6:1: error: <tuv> isn't allowed in <body>",
+    `6:36: error: unit 5: <ept i="1"> has no open <bpt> before it in its segment`,
+  ]
+}
+
+test "broken XML stops the reading, after the units before it" {
+  unit = "<tu>{variant("en", "a")}</tu>\n"
+  expect outline(memory("{unit}<tu></tuv>{unit}"))
+    == ["1 - en=a", "3:5: error: expected </tu>, but found </tuv> (reading stopped here)"]
+}
+
+test "the root and the header are checked" {
+  expect outline(memory("")) == []
+  expect outline("<xliff/>")
+    == ["1:1: error: expected <tmx>, but found <xliff> (reading stopped here)"]
+  expect outline("<tmx>{header}<body/></tmx>") == ["1:1: error: <tmx> has no version attribute"]
+  expect outline("<tmx version='1.1'>{header}<body/></tmx>")
+    == ["1:1: unsupported: TMX 1.1 is read as 1.4b"]
+
+  parts = each("", header, "<body/>", "<body/>{header}", "{header}<body/><body/>")
+  expect outline("<tmx version='1.4'>{parts}</tmx>")
+    == ["1:1: error: <tmx> needs one <header> and then one <body>"]
+
+  sparse = "<header creationtool='t' creationtoolversion='1' segtype='block' srclang='en'>"
+  expect outline("<tmx version='1.4'>{sparse}\n<note/><ude><map/></ude></header><body/></tmx>") == [
+    "1:20: warning: <header> should have o-tmf, adminlang, datatype",
+    "2:8: unsupported: the characters that <ude> defines are neither checked nor replaced",
+  ]
+}
