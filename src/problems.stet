@@ -41,6 +41,14 @@ pub fn describe(problems: [Problem], text: Str) -> List<Text> {
   lines
 }
 
+// Returns a text such as "1 error, 0 unsupported, 2 warnings".
+pub fn tally(problems: [Problem]) -> Text {
+  errors = problems.count(problem => problem.severity == :error).with_noun("error")
+  left_out = problems.count(problem => problem.severity == :unsupported).with_commas()
+  warnings = problems.count(problem => problem.severity == :warning).with_noun("warning")
+  "{errors}, {left_out} unsupported, {warnings}"
+}
+
 pub fn exit_code(problems: [Problem]) -> u8 {
   // A file passes exactly when it has nothing worse than warnings.
   claim (result == 0) == every problem in problems { problem.severity == :warning }
