@@ -1,3 +1,39 @@
+import ./source
+import ./xml
+
+fn printed(content: Str, side: Side) -> Text {
+  file = source.decode("<seg>{content}</seg>".bytes)
+  var reader = xml.Reader(file)
+  _ = reader.read_root()
+  passage(segments.read_segment(edit reader), side)
+}
+
+test "labels follow x when a translation reorders its pairs and reuses their i" {
+  expect printed(`<bpt i="1" x="1"/>a<ept i="1"/> <bpt i="2" x="2"/>b<ept i="2"/>`, :left)
+    == "⟦1⟧a⟦/1⟧ ⟦2⟧b⟦/2⟧"
+  expect printed(`<bpt i="1" x="2"/>b<ept i="1"/> <bpt i="2" x="1"/>a<ept i="2"/>`, :right)
+    == "⟦2⟧b⟦/2⟧ ⟦1⟧a⟦/1⟧"
+}
+
+test "overlapping pairs close under their own labels" {
+  expect printed(`<bpt i="1" x="5"/>a<bpt i="2" x="6"/>b<ept i="1"/>c<ept i="2"/>`, :left)
+    == "⟦5⟧a⟦6⟧b⟦/5⟧c⟦/6⟧"
+}
+
+test "markers without x never look linked" {
+  content = `<bpt i="1"/>a<ph x="1"/><ph/><ept i="1"/>`
+  expect printed(content, :left) == "⟦L#1⟧a⟦1/⟧⟦L#2/⟧⟦/L#1⟧"
+  expect printed(content, :right) == "⟦R#1⟧a⟦1/⟧⟦R#2/⟧⟦/R#1⟧"
+  expect printed(`<ph x="L#1"/><ph x="1/⟧"/>`, :left) == "⟦L%231/⟧⟦1%2F%E2%9F%A7/⟧"
+}
+
+test "each other kind of marker has its own form" {
+  expect printed(`<it pos="end" x="1"/>a<hi x="2">\t</hi><it pos="begin" x="3"/>`, :left)
+    == `⟦…/1⟧a⟦2⟧\t⟦/2⟧⟦3…⟧`
+  expect printed(`<ept i="1"/>a<bpt i="1" x="1"/>`, :left) == "⟦/? unopened⟧a⟦1 unclosed⟧"
+  expect printed(`⟦<ph x="1"><sub>b</sub></ph>&#10;`, :left) == `⟦\u27E6⟧⟦1/⟧⟦subflow omitted⟧⟦\n⟧`
+}
+
 test escape {
   ` {1} <b> \n "é" 日本 `   => ` {1} <b> \n "é" 日本 `
   "a\u{a0}\u{200d}e\u{301}" => "a\u{a0}\u{200d}e\u{301}"
