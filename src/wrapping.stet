@@ -1,0 +1,41 @@
+// Breaks a printed passage into lines. Unlike most word wrapping, it drops no spaces.
+import unicode
+
+// An empty passage is one empty line.
+pub fn wrap(passage: Str, width: Int) -> List<Str> {
+  claim result.size >= 1
+  claim result.join("") == passage
+
+  var lines = List<Str>(), rest = passage
+  loop {
+    invariant lines.join("") + rest == passage
+
+    size = first_line_size(rest, width)
+    lines.push(rest[..size])
+    rest = rest[size..]
+    if rest.is_empty() { return lines }
+  }
+}
+
+// A line ends at the text's own line break. If it's full before that, it ends after its last space
+// or wide character, or else outside any ⟦…⟧, or else anywhere. It has at least one grapheme.
+fn first_line_size(text: Str, width: Int) -> Int {
+  var size = 0, used_width = 0, is_in_brackets = false
+  var after_word: Int? = none, outside_brackets: Int? = none
+  for grapheme in unicode.graphemes(text) {
+    grapheme_width = unicode.display_width(grapheme)
+    used_width += grapheme_width
+    if used_width > width and size > 0 { return after_word else outside_brackets else size }
+
+    size += grapheme.size
+    if grapheme.contains("⟦") { is_in_brackets = true }
+    if grapheme.contains("⟧") { is_in_brackets = false }
+    if is_in_brackets { continue }
+    if text[..size].ends_with(`⟦\n⟧`) { return size }
+
+    outside_brackets = size
+    if grapheme == " " or grapheme_width > 1 { after_word = size }
+  }
+
+  size
+}
