@@ -1,16 +1,26 @@
 // The command line, and all of the program's input and output.
 import cli
 import io
+import ./layout { Languages, Width }
 import ./notation { escape }
 import ./problems { Problem }
 import ./source { Source }
 import ./tmx
 
-// Checks a TMX 1.4b translation memory.
+// Checks a TMX 1.4b translation memory, and prints its passages side by side.
 type Command =
   | check(file: cli.FileOrDash)  // report the file's problems, and list its languages
+  // check it, and print two languages
+  | show(file: cli.FileOrDash, left: Text, right: Text, ShowOptions)
+
+data ShowOptions {
+  width: Width?,  // the width of a line (default: the terminal's, or 100)
+}
 
 Command is cli.Cli
+ShowOptions is cli.Cli { width as "-w --width COLUMNS" }
+
+const fallback_width = 100
 
 fn main() -> u8 {
   command = cli.read<Command>("tmx") catch e { return cli.report(e) }
@@ -20,6 +30,10 @@ fn main() -> u8 {
 fn run(command: Command) -> u8 {
   match command {
     :check(input) => check(input.text(), load(input.path()))
+    :show(input, left, right, options) => {
+      languages = Languages { left: tmx.language_key(left), right: tmx.language_key(right) }
+      show(input.text(), load(input.path()), languages, options)
+    }
   }
 }
 
@@ -37,6 +51,33 @@ fn check(name: Str, file: Source) -> u8 {
   })
 
   code
+}
+
+fn show(name: Str, file: Source, languages: Languages, options: ShowOptions) -> u8 {
+  width = options.width else terminal_width() else fallback_width
+  var summary = tmx.Summary {}
+  io.with_stdout(add => {
+    add(layout.column_titles(languages, width))
+    summary = tmx.read(file, unit => add(layout.columns(layout.row_of(unit, languages), width)))
+  })
+
+  code = report(name, file, summary.problems)
+  complaint = absent_languages(summary, languages) else return code
+  io.print_error(escape("tmx: {complaint}"))
+  if code == 1 { 1 } else { 2 }  // An error in the file may be why a language wasn't found.
+}
+
+fn terminal_width() -> Width? {
+  :ok(columns, _) = Terminal.size(:output) else return none
+  Width.of(columns)
+}
+
+// A language that no unit has is probably a slip, such as en for en-US.
+fn absent_languages(summary: tmx.Summary, languages: Languages) -> Text? {
+  known = summary.units_by_language
+  absent = Set.of([languages.left, languages.right]).keys().filter(key => not known.has(key))
+  if absent.is_empty() or known.is_empty() { return none }
+  "no unit has {absent.join(" or ")}; the file's languages are {known.keys().join(", ")}"
 }
 
 // Prints the problems on standard error, and returns the exit code that they call for.

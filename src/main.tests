@@ -55,3 +55,71 @@ test "a file that's cut off anywhere never passes" {
     expect problems.exit_code(summary.problems) == 1
   }
 }
+
+test "show prints each unit's passages side by side" with scenarios {
+  stdout = [
+    `en                           │ fr`,
+    `── 1 (reordered) ───────────────────────────────────────────`,
+    `"Open the ⟦1⟧red⟦/1⟧ "       │ "Ouvrez le ⟦2⟧dossier⟦/2⟧ "`,
+    `"⟦2⟧folder⟦/2⟧."             │ "⟦1⟧rouge⟦/1⟧."`,
+    `── 2 (untranslated) ────────────────────────────────────────`,
+    `"Save & close"               │ ⟦missing⟧`,
+    `── 3 (overlapping) ─────────────────────────────────────────`,
+    `"⟦1⟧Bold, ⟦2⟧both,⟦/1⟧ "     │ "⟦1⟧Gras, ⟦2⟧les deux,⟦/1⟧ "`,
+    `"italic⟦/2⟧"                 │ "italique⟦/2⟧"`,
+    `── 4 ───────────────────────────────────────────────────────`,
+    `"  Files left:  ⟦1/⟧⟦\n⟧"    │ "  Fichiers restants :  "`,
+    `"Keep going? "               │ "⟦1/⟧⟦\n⟧"`,
+    `                             │ "Continuer ? "`,
+    "",
+  ].join("\n")
+
+  with_tool(() => {
+    expect run_command("show editor.tmx EN fr -w 60") == CommandResult { stdout }
+    expect run_command("show editor.tmx en fr") == run_command("show editor.tmx en fr -w 100")
+    expect run_command("show editor.tmx en fr -w 19").exit_code == 2
+  })
+}
+
+test "show goes on past an error, and reports one in any language" with scenarios {
+  input = memory(
+    "<tu>{variant("ja", "日本語の文")}{variant("de", "<ept i='1'/>")}</tu>"
+      + "<tu>{variant("en", "")}</tu>"
+  )
+
+  with_tool(() => {
+    expect run_command("show - ja en -w 23", input) == CommandResult {
+      exit_code: 1,
+      stdout: [
+        `ja         │ en`,
+        `── 1 ──────────────────`,
+        `"日本語の" │ ⟦missing⟧`,
+        `"文"       │`,
+        `── 2 ──────────────────`,
+        `⟦missing⟧  │ ""`,
+        "",
+      ].join("\n"),
+      stderr: "-:2:70: error: unit 1: <ept i=\"1\"> has no open <bpt> before it in its segment\n",
+    }
+  })
+}
+
+test "a language that no unit has is pointed out" with scenarios {
+  with_tool(() => {
+    result = run_command("show editor.tmx en-US fr")
+    expect result.exit_code == 2
+    expect result.stderr == "tmx: no unit has en-us; the file's languages are en, fr, ja\n"
+    expect run_command("show - en fr", memory("")).exit_code == 0
+  })
+}
+
+test "nothing in a file reaches the terminal as a control character" with scenarios {
+  attack = "\u{9b}2J\u{1b}[2J\u{202e}"
+  content = "{attack}<ph x='{attack}'/><bpt i='{attack}'/>"
+  input = memory("<tu tuid='{attack}'>{variant("en", content)}{variant(attack, "")}</tu>")
+  with_tool(() => {
+    result = run_command(each("check -", "show - en fr"), input)
+    printed = result.stdout + result.stderr
+    expect printed.char_list().all(char => char == '\n' or not char.is_unsafe_to_print())
+  })
+}
