@@ -14,6 +14,8 @@ pub data Row { number: Int, id: Text?, left: Text?, right: Text? }
 // The columns of a whole line. A terminal counts them in 16 bits.
 pub type Width = Int where 20 <= it <= 65_535
 
+pub type Layout = columns(Width) | tab_separated
+
 const missing = "⟦missing⟧"
 const divider = " │ "
 
@@ -31,11 +33,24 @@ fn printed_passage(unit: Unit, language: Str, side: Side) -> Text? {
   notation.passage(try unit.passages.get(language), side)
 }
 
-pub fn column_titles(languages: Languages, width: Width) -> Text {
-  join_cells(escape(languages.left), escape(languages.right), width)
+pub fn Layout.titles(self, languages: Languages) -> Text {
+  left = escape(languages.left)
+  right = escape(languages.right)
+  match self {
+    :columns(width) => join_cells(left, right, width)
+    :tab_separated => "unit\ttuid\t{left}\t{right}\n"
+  }
 }
 
-pub fn columns(row: Row, width: Width) -> Text {
+pub fn Layout.lines(self, row: Row) -> Text {
+  match self {
+    :columns(width) => columns(row, width)
+    :tab_separated =>
+      "{row.number}\t{row.id else ""}\t{row.left else missing}\t{row.right else missing}\n"
+  }
+}
+
+fn columns(row: Row, width: Width) -> Text {
   title = if row.id is some(id) { "── {row.number} ({id}) " } else { "── {row.number} " }
   var text = unicode.pad_end(title, width, '─') + "\n"
   left = cell_lines(row.left, width)

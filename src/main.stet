@@ -1,7 +1,7 @@
 // The command line, and all of the program's input and output.
 import cli
 import io
-import ./layout { Languages, Width }
+import ./layout { Languages, Layout, Width }
 import ./notation { escape }
 import ./problems { Problem }
 import ./source { Source }
@@ -15,7 +15,8 @@ type Command =
 
 data ShowOptions {
   width: Width?,  // the width of a line (default: the terminal's, or 100)
-}
+  tsv: Bool,      // print each unit as one line of tab-separated fields
+} where not tsv or width is none, "--width doesn't apply to --tsv"
 
 Command is cli.Cli
 ShowOptions is cli.Cli { width as "-w --width COLUMNS" }
@@ -32,7 +33,7 @@ fn run(command: Command) -> u8 {
     :check(input) => check(input.text(), load(input.path()))
     :show(input, left, right, options) => {
       languages = Languages { left: tmx.language_key(left), right: tmx.language_key(right) }
-      show(input.text(), load(input.path()), languages, options)
+      show(input.text(), load(input.path()), languages, choose_layout(options))
     }
   }
 }
@@ -53,18 +54,22 @@ fn check(name: Str, file: Source) -> u8 {
   code
 }
 
-fn show(name: Str, file: Source, languages: Languages, options: ShowOptions) -> u8 {
-  width = options.width else terminal_width() else fallback_width
+fn show(name: Str, file: Source, languages: Languages, style: Layout) -> u8 {
   var summary = tmx.Summary {}
   io.with_stdout(add => {
-    add(layout.column_titles(languages, width))
-    summary = tmx.read(file, unit => add(layout.columns(layout.row_of(unit, languages), width)))
+    add(style.titles(languages))
+    summary = tmx.read(file, unit => add(style.lines(layout.row_of(unit, languages))))
   })
 
   code = report(name, file, summary.problems)
   complaint = absent_languages(summary, languages) else return code
   io.print_error(escape("tmx: {complaint}"))
   if code == 1 { 1 } else { 2 }  // An error in the file may be why a language wasn't found.
+}
+
+fn choose_layout(options: ShowOptions) -> Layout {
+  if options.tsv { return :tab_separated }
+  :columns(options.width else terminal_width() else fallback_width)
 }
 
 fn terminal_width() -> Width? {

@@ -123,3 +123,87 @@ test "nothing in a file reaches the terminal as a control character" with scenar
     expect printed.char_list().all(char => char == '\n' or not char.is_unsafe_to_print())
   })
 }
+
+test "--tsv prints each unit on one line" with scenarios {
+  stdout = "unit\ttuid\tja\ten\n"
+    + "1\treordered\t⟦1⟧赤い⟦/1⟧⟦2⟧フォルダー⟦/2⟧を開いてください。\t"
+    + "Open the ⟦1⟧red⟦/1⟧ ⟦2⟧folder⟦/2⟧.\n"
+    + "2\tuntranslated\t保存して閉じる\tSave & close\n"
+    + "3\toverlapping\t⟦missing⟧\t⟦1⟧Bold, ⟦2⟧both,⟦/1⟧ italic⟦/2⟧\n"
+    + "4\t\t⟦missing⟧\t  Files left:  ⟦1/⟧⟦\\n⟧Keep going? \n"
+
+  with_tool(() => {
+    expect run_command("show editor.tmx ja en --tsv") == CommandResult { stdout }
+    expect run_command("show editor.tmx ja en --tsv -w 80").exit_code == 2
+  })
+}
+
+// A model of the spec. It has few values of each kind, so that they often meet.
+type Number = Int where 1 <= it <= 3
+type Language = en | fr | de
+type Token = words(Words) | bpt(i: Number, x: Number) | ept(i: Number) | ph(x: Number)
+data ModelVariant { language: Language, tokens: List<Token> }
+
+table Words | written: Str          | printed: Str {
+  spaced    | "  a "                | "  a "
+  escaped   | "&lt;é&amp;&#x1F600;" | "<é&😀"
+  cdata     | "<![CDATA[<ph/> ]]>"  | "<ph/> "
+  controls  | "\t\r\n"              | `⟦\t⟧⟦\n⟧`
+}
+
+fn Token.written(self) -> Text {
+  match self {
+    :words(words) => words.written
+    :bpt(i, x) => "<bpt i='{i}' x='{x}'>&lt;b></bpt>"
+    :ept(i) => "<ept i='{i}'>&lt;/b></ept>"
+    :ph(x) => "<ph x='{x}'>%s</ph>"
+  }
+}
+
+fn Token.has_i(self, wanted: Int) -> Bool { (self is :bpt(i, _) | :ept(i)) and i == wanted }
+
+fn model_passage(tokens: [Token]) -> Text {
+  var printed = ""
+  for at, token in tokens {
+    printed.add(match token {
+      :words(words) => "{words.printed}"
+      :ph(x) => "⟦{x}/⟧"
+      :bpt(i, x) => match tokens[at + 1..].first_where(later => later.has_i(i)) {
+        some(:ept(_)) => "⟦{x}⟧"
+        else => "⟦{x} unclosed⟧"
+      }
+      :ept(i) => match tokens[..at].last_where(earlier => earlier.has_i(i)) {
+        some(:bpt(_, x)) => "⟦/{x}⟧"
+        else => "⟦/? unopened⟧"
+      }
+    })
+  }
+
+  printed
+}
+
+fn model_cell(unit: [ModelVariant], language: Language) -> Text {
+  found = unit.first_where(each => each.language == language) else return "⟦missing⟧"
+  model_passage(found.tokens)
+}
+
+test "show agrees with a plain model" (units: List<List<ModelVariant>>) with scenarios {
+  var body = "", expected = "unit\ttuid\ten\tfr\n", unpaired_count = 0
+  for at, unit in units {
+    body.add("<tu>")
+    for each in unit {
+      body.add(variant(each.language.name, each.tokens.map(token => token.written()).join("")))
+      unpaired_count += model_passage(each.tokens).count(" un")
+    }
+
+    body.add("</tu>")
+    expected.add("{at + 1}\t\t{model_cell(unit, :en)}\t{model_cell(unit, :fr)}\n")
+  }
+
+  with_tool(() => {
+    result = run_command("show - en fr --tsv", memory(body))
+    expect result.stdout == expected
+    expect result.stderr.count("it in its segment") == unpaired_count
+    if unpaired_count > 0 { expect result.exit_code == 1 }
+  })
+}
