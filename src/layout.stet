@@ -19,8 +19,19 @@ pub type Layout = columns(Width) | tab_separated
 const missing = "⟦missing⟧"
 const divider = " │ "
 
+spec fn shows(cell: Text?, unit: Unit, language: Str, side: Side) -> Bool {
+  match unit.passages.get(language) {
+    some(segment) => cell is some(text) and text == notation.passage(segment, side)
+    none => cell is none
+  }
+}
+
 // A row is made from one unit alone, so a gap in one can't move the passages of another.
 pub fn row_of(unit: Unit, languages: Languages) -> Row {
+  claim result.number == unit.number
+  claim shows(result.left, unit, languages.left, :left)
+  claim shows(result.right, unit, languages.right, :right)
+
   Row {
     number: unit.number,
     id: unit.id.map(id => escape(id)),

@@ -92,11 +92,10 @@ fn skip_native_code(edit reader: xml.Reader, marker: Tag) -> Bool {
       has_subflow = true
       message = "the subflow in <sub> is neither checked nor printed"
       reader.problems.push(unsupported(tag.offset, message))
+      reader.skip_element()
     } else {
-      reader.problems.push(error(tag.offset, "<{tag.name}> isn't allowed in <{marker.name}>"))
+      reader.reject(tag, marker.name)
     }
-
-    reader.skip_element()
   }
 
   has_subflow

@@ -3,6 +3,7 @@ import ./problems { Problem, error, unsupported, warning }
 import ./segments { Segment }
 import ./source { Source }
 import ./xml { Reader, Tag }
+import ./xml_chars
 
 // `number` counts every <tu> from 1. The keys of `passages` come from `language_key`.
 pub data Unit { number: Int, id: Text?, passages: Map<Text, Segment> }
@@ -74,9 +75,10 @@ fn read_header(edit reader: Reader, header: Tag) {
     if tag.name == "ude" {
       message = "the characters that <ude> defines are neither checked nor replaced"
       reader.problems.push(unsupported(tag.offset, message))
+      reader.skip_element()
+    } else {
+      skip_annotation(edit reader, tag)
     }
-
-    reader.skip_element()
   }
 }
 
@@ -97,7 +99,7 @@ fn read_unit(edit reader: Reader, tu: Tag, number: Int) -> Unit {
       has_variant = true
       read_variant(edit reader, tag, edit passages)
     } else {
-      reader.skip_element()
+      skip_annotation(edit reader, tag)
     }
   }
 
@@ -114,7 +116,7 @@ fn read_variant(edit reader: Reader, tuv: Tag, edit passages: Map<Text, Segment>
   var segment: Segment? = none
   while next_child(edit reader, "tuv", ["note", "prop", "seg"]) is some(tag) {
     if tag.name != "seg" {
-      reader.skip_element()
+      skip_annotation(edit reader, tag)
     } else if segment is none {
       segment = segments.read_segment(edit reader)
     } else {
@@ -143,6 +145,13 @@ fn language_of(edit reader: Reader, tuv: Tag) -> Text? {
   none
 }
 
+// A <note> or a <prop> holds only text.
+fn skip_annotation(edit reader: Reader, annotation: Tag) {
+  while reader.next() is some(content) {
+    if content is :element(tag) { reader.reject(tag, annotation.name) }
+  }
+}
+
 // Returns the next child that has one of these names, or none at the parent's end. Reports and
 // skips any other element, and any text.
 fn next_child(edit reader: Reader, parent: Str, names: [Str]) -> Tag? {
@@ -150,10 +159,9 @@ fn next_child(edit reader: Reader, parent: Str, names: [Str]) -> Tag? {
     match take (try reader.next()) {
       :element(tag) => {
         if names.has(tag.name) { return tag }
-        reader.problems.push(error(tag.offset, "<{tag.name}> isn't allowed in <{parent}>"))
-        reader.skip_element()
+        reader.reject(tag, parent)
       }
-      :text(text, offset) => if not text.is_blank() {
+      :text(text, offset) => if not text.trim_chars(xml_chars.spaces).is_empty() {
         reader.problems.push(error(offset, "text isn't allowed in <{parent}>"))
       }
     }

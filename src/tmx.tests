@@ -51,6 +51,15 @@ test "a faulty unit keeps its number, and what can be read of it" {
   ]
 }
 
+test "a variant inside a note isn't dropped in silence" {
+  expect outline(memory("<tu><note>{variant("fr", "un")}</note>{variant("en", "one")}</tu>"))
+    == ["1 - en=one", "2:11: error: unit 1: <tuv> isn't allowed in <note>"]
+}
+
+test "only XML's own spaces may come between elements" {
+  expect outline(memory(" \t\u{a0}")) == ["2:3: error: text isn't allowed in <body>"]
+}
+
 test "broken XML stops the reading, after the units before it" {
   unit = "<tu>{variant("en", "a")}</tu>\n"
   expect outline(memory("{unit}<tu></tuv>{unit}"))

@@ -69,6 +69,12 @@ pub fn Reader.skip_element(edit self) {
   }
 }
 
+// Reports the element that was just opened as out of place, and skips it.
+pub fn Reader.reject(edit self, tag: Tag, parent: Str) {
+  @problems.push(error(tag.offset, "<{tag.name}> isn't allowed in <{parent}>"))
+  @skip_element()
+}
+
 // Checks what follows the root element.
 pub fn Reader.finish(edit self) {
   @skip_filler()

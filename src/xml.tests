@@ -88,6 +88,14 @@ test "a declaration is checked" {
     == "1:1: warning: the file says that it's UTF-16, but it's UTF-8"
 }
 
+test "a misspelled declaration doesn't pass" {
+  fields = each("version='1.0' encoing='UTF-8'", "encoding='UTF-8' version='1.0'")
+  expect problems_in("<?xml {fields}?><a/>")
+    == "1:1: error: an XML declaration only has version, encoding, standalone, in that order"
+  expect problems_in("<?xml version='1.0' standalone='true'?><a/>")
+    == "1:1: error: standalone has to be yes or no"
+}
+
 test "text in the wrong encoding is never guessed at" {
   expect outline(concat(["<a>\ncaf", [0xe9], "</a>"]))
     == ["", "2:4: error: the bytes here aren't valid UTF-8"]

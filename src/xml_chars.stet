@@ -45,6 +45,8 @@ fn resolve_number(number: Str) -> Char? {
 
 test resolve {
   "amp"                   => '&'
+  "gt"                    => '>'
+  "apos"                  => '\''
   "#233"                  => 'é'
   "#x1F600"               => '😀'
   "#13"                   => '\r'

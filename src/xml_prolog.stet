@@ -18,10 +18,22 @@ fn Reader.read_prolog(edit self) {
   @skip_filler()
 }
 
+const declaration_fields: List<Text> = ["version", "encoding", "standalone"]
+
 fn Reader.read_declaration(edit self) {
   @read_exactly("<?xml")
   attributes = @read_attributes()
   @read_exactly("?>")
+  if attributes.keys().map(key => copy key)
+      != declaration_fields.filter(field => attributes.has(field)) {
+    message = "an XML declaration only has {declaration_fields.join(", ")}, in that order"
+    @problems.push(error(0, message))
+  }
+
+  if attributes.get("standalone") is some(value) and value is not "yes" | "no" {
+    @problems.push(error(0, "standalone has to be yes or no"))
+  }
+
   match attributes.get("version") {
     some("1.0") => {}
     some(version) => @problems.push(unsupported(0, "XML {version} is read as XML 1.0"))
