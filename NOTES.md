@@ -17,3 +17,22 @@
 4. My text comes through with every space and character, and can't be mistaken for a marker.
 5. A file that's broken, or that has parts which were left out as unsupported, never passes as fine.
 6. Nothing in a file can send commands to my terminal, and my file is never changed.
+
+## Other rules that a user would notice
+- Language tags ignore case and are printed in lower case. Otherwise they match exactly, so `en`
+  doesn't choose `en-US`. If no unit has a chosen language, the message lists those that there are.
+- Every unit is printed, even one that has neither language, and every language is checked.
+- `i` and `x` are compared as numbers, so `07` is `7`. One that isn't a number gets a warning and is
+  compared as text, and such an `x` is percent-encoded in its label. A blank one counts as missing.
+- An `ept` closes the latest `bpt` with its `i`, unless that's closed already. Using an `i` for two
+  `bpt`s in a segment is an error, and using an `x` twice is a warning.
+- An `x` that only one language has isn't a problem, since a translation may drop formatting.
+- An unknown element is an error. In a segment its text is kept, and elsewhere it's skipped whole.
+  Unknown attributes are ignored.
+- An entity or a character reference that can't be resolved stays in the text as it was written.
+- The old `lang` attribute stands in for `xml:lang`, with a warning.
+- If the declaration says UTF-16 and the bytes are UTF-8, or the reverse, the bytes decide, with a
+  warning.
+- CR LF and CR in the file become LF, as XML requires. `&#13;` stays a CR.
+- Without `--width`, lines are as wide as the terminal, or 100 columns if there's none or it has
+  fewer than 20.
