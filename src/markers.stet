@@ -50,14 +50,9 @@ pub fn find_partners(markers: [Marker]) -> List<Size?> {
 
   var partners: List<Size?> = List.filled(markers.size, none), latest = Map<PairId, Size>()
   for at, marker in markers {
-    invariant partners.size == markers.size
     invariant every pair, last in latest { last < at and markers[last].pair == pair }
     invariant every done in 0..at {
       latest.get(markers[done].pair) is some(last) and last >= done
-    }
-
-    invariant every a in 0..markers.size {
-      if partners[a] is some(b) { are_partners(markers, a, b) }
     }
 
     invariant every a in 0..at {

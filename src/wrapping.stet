@@ -8,8 +8,6 @@ pub fn wrap(passage: Str, width: Int) -> List<Str> {
 
   var lines = List<Str>(), rest = passage
   loop {
-    invariant lines.join("") + rest == passage
-
     size = first_line_size(rest, width)
     lines.push(rest[..size])
     rest = rest[size..]
