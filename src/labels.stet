@@ -1,4 +1,5 @@
 // Gives each marker the label that it's printed with.
+import url
 import ./markers { Marker, find_partners, is_pair }
 
 pub type Side = left | right
@@ -64,22 +65,68 @@ pub fn label_markers(markers: [Marker], side: Side) -> List<Label> {
   labels
 }
 
-// Across the two languages, labels are the same exactly when x links the markers. Their order and
-// their i make no difference.
+// Across the two languages, printed labels are the same exactly when x links the markers. Their
+// order and their i make no difference.
 pub proof fn only_x_links_languages(left: [Marker], right: [Marker], a: Size, b: Size) {
   require a < left.size, b < right.size
   require left[a].role != :closer, right[b].role != :closer
 
-  claim (label_markers(left, :left)[a] == label_markers(right, :right)[b])
-    == (left[a].x is not none and left[a].x == right[b].x)
+  spec left_label = label_markers(left, :left)[a]
+  spec right_label = label_markers(right, :right)[b]
+  claim (left_label == right_label) == (left[a].x is not none and left[a].x == right[b].x)
+  claim (spelling(left_label) == spelling(right_label)) == (left_label == right_label)
+
+  labels_print_differently(left_label, right_label)
 }
 
-// The encoded x has no #, /, space or bracket, so it can't imitate another label or marker.
+pub spec fn spelling(label: Label) -> [u8] {
+  match label {
+    :linked(x) => x.bytes.url_coded()
+    :unlinked(:left, number) => "L#".bytes + signed_decimal(number)
+    :unlinked(:right, number) => "R#".bytes + signed_decimal(number)
+    :unknown => "?".bytes
+  }
+}
+
 pub fn Label.printed(self) -> Text {
+  claim result == spelling(self)
+
   match self {
     :linked(x) => x.percent_encode()
     :unlinked(:left, number) => "L#{number}"
     :unlinked(:right, number) => "R#{number}"
     :unknown => "?"
+  }
+}
+
+pub proof fn labels_print_differently(a: Label, b: Label) {
+  claim (spelling(a) == spelling(b)) == (a == b)
+
+  if a is :linked(x) {
+    url.decode_inverts_encode(x, false)
+    url_coded_plain(x)
+  }
+
+  if b is :linked(x) {
+    url.decode_inverts_encode(x, false)
+    url_coded_plain(x)
+  }
+
+  if a is :unlinked(_, m) and b is :unlinked(_, n) {
+    distinct_ints_print_differently(m, n)
+    prove spelling(a)[2..] == signed_decimal(m), spelling(b)[2..] == signed_decimal(n)
+  }
+
+  prove if a is :unlinked(_, _) { spelling(a)[1] == '#' }
+  prove if b is :unlinked(_, _) { spelling(b)[1] == '#' }
+}
+
+// A label has no slash, backslash, space or bracket, so it can't imitate the rest of a marker.
+pub proof fn labels_are_plain(label: Label) {
+  claim every byte in spelling(label) { '!' <= byte <= '~' and byte is not '/' | '\\' }
+
+  if label is :linked(x) { url_coded_plain(x) }
+  if label is :unlinked(_, number) {
+    prove every byte in signed_decimal(number) { byte is '-' | '0'..='9' }
   }
 }
