@@ -1,11 +1,11 @@
 // Gives each marker the label that it's printed with.
 import url
-import ./markers { Marker, find_partners, is_pair }
+import ./markers { Marker, Number, find_partners, is_pair }
 
 pub type Side = left | right
 
 pub type Label =
-  | linked(x: Text)
+  | linked(x: Number)
   | unlinked(Side, number: Int)  // It has no x, so nothing on the other side corresponds to it.
   | unknown                      // It's a closer with no opener to take a label from.
 
@@ -123,9 +123,14 @@ pub proof fn labels_print_differently(a: Label, b: Label) {
 
 // A label has no slash, backslash, space or bracket, so it can't imitate the rest of a marker.
 pub proof fn labels_are_plain(label: Label) {
+  claim spelling(label).size > 0
   claim every byte in spelling(label) { '!' <= byte <= '~' and byte is not '/' | '\\' }
 
-  if label is :linked(x) { url_coded_plain(x) }
+  if label is :linked(x) {
+    url_coded_plain(x)
+    url.decode_inverts_encode(x, false)
+  }
+
   if label is :unlinked(_, number) {
     prove every byte in signed_decimal(number) { byte is '-' | '0'..='9' }
   }

@@ -8,6 +8,9 @@ pub type Role =
   | isolated_opener  // <it pos="begin">, whose partner is in another segment
   | isolated_closer  // <it pos="end">
 
+// The value of an i or an x.
+pub type Number = Text where not it.is_empty()
+
 // What an opener shares with its closer. Without an i attribute, that's the element itself, so the
 // two ends of a <hi> pair up and nothing else does.
 pub type PairId = i(Text) | element(offset: Size)
@@ -15,7 +18,7 @@ pub type PairId = i(Text) | element(offset: Size)
 pub data Marker {
   role: Role,
   pair: PairId,
-  x: Text? = none,     // A closer has none, and goes by its opener's.
+  x: Number? = none,   // A closer has none, and goes by its opener's.
   position: Size = 0,  // How many bytes of the segment's text come before it.
   offset: Size = 0,    // Where its element is in the file.
   has_subflow: Bool = false,
@@ -74,7 +77,7 @@ pub fn find_partners(markers: [Marker]) -> List<Size?> {
   partners
 }
 
-spec fn lacks_partner(markers: [Marker], at: Int) -> Bool {
+pub spec fn lacks_partner(markers: [Marker], at: Int) -> Bool {
   markers[at].role is :opener | :closer
     and every other in 0..markers.size { not are_partners(markers, at, other) }
 }

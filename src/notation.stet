@@ -1,34 +1,82 @@
 // How a file's text is printed. Whatever isn't the text itself goes between ⟦ and ⟧, so that
 // braces, angle brackets and backslashes, which memories are full of, never need escaping.
-import ./labels { Side, label_markers }
-import ./markers { Role, find_partners }
-import ./reading { Item, plain, reads_as }
+import ./labels { Label, Side, label_markers, spelling }
+import ./markers { Role, find_partners, lacks_partner }
+import ./reading { Item, note, plain, reads_as }
 import ./safety { is_inert }
 import ./segments { Segment }
 
-// Returns the segment's text with each marker in its place.
-pub fn passage(segment: Segment, side: Side) -> Text {
-  partners = find_partners(segment.markers)
-  marker_labels = label_markers(segment.markers, side)
-  var printed = "", position = 0
-  for at, marker in segment.markers {
-    printed.add(escape(segment.text[position..marker.position]))
-    position = marker.position
-    printed.add(marker_text(marker.role, marker_labels[at].printed(), partners[at] is not none))
-    if marker.has_subflow { printed.add("⟦subflow omitted⟧") }
-  }
+part proofs/notation
 
-  printed + escape(segment.text[position..])
+// README.md's table of what's between a marker's brackets.
+spec fn marker_form(role: Role, label: [u8], is_unpaired: Bool) -> [u8] {
+  match role {
+    :opener => if is_unpaired { label + " unclosed" } else { label }
+    :closer => if is_unpaired { "/".bytes + label + " unopened" } else { "/".bytes + label }
+    :standalone => label + "/"
+    :isolated_opener => label + "…"
+    :isolated_closer => "…/".bytes + label
+  }
 }
 
-fn marker_text(role: Role, label: Str, has_partner: Bool) -> Text {
-  match role {
-    :opener => if has_partner { "⟦{label}⟧" } else { "⟦{label} unclosed⟧" }
-    :closer => if has_partner { "⟦/{label}⟧" } else { "⟦/{label} unopened⟧" }
-    :standalone => "⟦{label}/⟧"
-    :isolated_opener => "⟦{label}…⟧"
-    :isolated_closer => "⟦…/{label}⟧"
+spec fn marker_items(segment: Segment, marker_labels: [Label], at: Int) -> [Item] {
+  require 0 <= at < segment.markers.size, marker_labels.size == segment.markers.size
+
+  marker = segment.markers[at]
+  form = marker_form(marker.role, spelling(marker_labels[at]), lacks_partner(segment.markers, at))
+  if marker.has_subflow { [note(form), note("subflow omitted")] } else { [note(form)] }
+}
+
+// The first `count` markers, among the first `size` bytes of the text.
+spec fn items_until(segment: Segment, marker_labels: [Label], count: Int, size: Int) -> [Item] {
+  require 0 <= count <= segment.markers.size, marker_labels.size == segment.markers.size
+  require start_of_run(segment, count) <= size <= segment.text.size
+  decreases count
+
+  start = start_of_run(segment, count)
+  run = plain(segment.text.bytes[start..size])
+  if count == 0 { return run }
+  items_until(segment, marker_labels, count - 1, start)
+    + marker_items(segment, marker_labels, count - 1)
+    + run
+}
+
+// Where the text after the first `count` markers starts.
+spec fn start_of_run(segment: Segment, count: Int) -> Int {
+  require 0 <= count <= segment.markers.size
+
+  if count == 0 { 0 } else { segment.markers[count - 1].position }
+}
+
+// All of the text, and each marker once, in its place and with its own label.
+pub spec fn items_of(segment: Segment, marker_labels: [Label]) -> [Item] {
+  require marker_labels.size == segment.markers.size
+
+  items_until(segment, marker_labels, segment.markers.size, segment.text.size)
+}
+
+// Returns the segment's text with each marker in its place.
+pub fn passage(segment: Segment, side: Side) -> Text {
+  claim reads_as(result, items_of(segment, label_markers(segment.markers, side)))
+  claim is_inert(result)
+
+  partners = find_partners(segment.markers)
+  marker_labels = label_markers(segment.markers, side)
+  var printed = Printed.new(), position = 0
+  for at, marker in segment.markers {
+    invariant position == start_of_run(segment, at)
+    invariant printed.items == items_until(segment, marker_labels, at, position)
+
+    printed.add_text(segment.text[position..marker.position])
+    position = marker.position
+    is_unpaired = marker.role is :opener | :closer and partners[at] is none
+    prove is_unpaired == lacks_partner(segment.markers, at)
+    printed.add_marker(marker.role, marker_labels[at], is_unpaired)
+    if marker.has_subflow { printed.add_omission() }
   }
+
+  printed.add_text(segment.text[position..])
+  take printed.text
 }
 
 // Spells out the brackets themselves, and the characters that a terminal would act on.
@@ -37,37 +85,76 @@ pub fn escape(text: Str) -> Text {
   claim reads_as(result, plain(text))
   claim is_inert(result)
 
-  var printed = ""
-  spec var done: [Item] = []
-  for char in text.chars {
-    invariant done + plain(_rest) == plain(text)
-    invariant reads_as(printed, done), is_inert(printed)
-
-    spec before = printed
-    if needs_escape(char) {
-      spelled = spell_out(char)
-      printed.add(spelled)
-      proof reading.reads_join(before, done, spelled, [Item.char(Int(char))])
-      proof safety.inert_join(before, spelled)
-    } else {
-      printed.push_char(char)
-      proof {
-        utf8_one(Int(char))
-        spec piece = utf8_of(Int(char))
-        prove printed == before + piece
-        reading.reads_char(piece, Int(char))
-        reading.reads_join(before, done, piece, [Item.char(Int(char))])
-        safety.inert_join(before, piece)
-      }
-    }
-
-    spec done = done + [Item.char(Int(char))]
-  }
-
-  printed
+  var printed = Printed.new()
+  printed.add_text(text)
+  take printed.text
 }
 
-fn needs_escape(char: Char) -> Bool { char is '⟦' | '⟧' or char.is_unsafe_to_print() }
+// What's been printed so far, and what a reader will take it for.
+type Printed { text: Text, items: ProofOnly<List<Item>> }
+  claim reads_as(@text, @items), is_inert(@text)
+
+fn Printed.new() -> Printed {
+  proof reading.reads_nothing()
+  Printed { text: "", items: proof_only([]) }
+}
+
+fn Printed.add(edit self, piece: Str, items: ProofOnly<List<Item>>) {
+  proved require reads_as(piece, items), is_inert(piece)
+  claim @items == old @items + items
+
+  proof reading.reads_join(@text, @items, piece, items)
+  proof safety.inert_join(@text, piece)
+  @text.add(piece)
+  @items = proof_only(@items + items)
+}
+
+fn Printed.add_text(edit self, text: Str) {
+  claim @items == old @items + plain(text)
+
+  for char in text.chars {
+    invariant @items + plain(_rest) == old @items + plain(text)
+
+    @add_char(char)
+  }
+}
+
+fn Printed.add_char(edit self, char: Char) {
+  spec items = [Item.char(Int(char))]
+  claim @items == old @items + items
+
+  if char is '⟦' | '⟧' or char.is_unsafe_to_print() {
+    return @add(spell_out(char), proof_only(items))
+  }
+
+  proof append_char(@text, @items, Int(char))
+  @text.push_char(char)
+  @items = proof_only(@items + items)
+}
+
+fn Printed.add_marker(edit self, role: Role, label: Label, is_unpaired: Bool) {
+  spec items = [note(marker_form(role, spelling(label), is_unpaired))]
+  claim @items == old @items + items
+
+  proof marker_is_a_note(role, label, is_unpaired)
+  @add(marker_text(role, label.printed(), is_unpaired), proof_only(items))
+}
+
+fn Printed.add_omission(edit self) {
+  @add("⟦subflow omitted⟧", proof_only([note("subflow omitted")]))
+}
+
+fn marker_text(role: Role, label: Str, is_unpaired: Bool) -> Text {
+  claim result == "⟦".bytes + marker_form(role, label, is_unpaired) + "⟧"
+
+  match role {
+    :opener => if is_unpaired { "⟦{label} unclosed⟧" } else { "⟦{label}⟧" }
+    :closer => if is_unpaired { "⟦/{label} unopened⟧" } else { "⟦/{label}⟧" }
+    :standalone => "⟦{label}/⟧"
+    :isolated_opener => "⟦{label}…⟧"
+    :isolated_closer => "⟦…/{label}⟧"
+  }
+}
 
 fn spell_out(char: Char) -> Text {
   claim reads_as(result, [Item.char(Int(char))])

@@ -60,3 +60,7 @@ test "escaped text is safe to print, and nothing of it is lost" (before: Text, c
   expect escape(text).char_list().all(each => not each.is_unsafe_to_print())
   expect unescape(escape(text)) == text
 }
+
+test "markers keep their places between wide characters, and next to each other" {
+  expect printed(`é<ph x="1"/>日<hi x="2"></hi>😀<ph x="3"/>`, :left) == "é⟦1/⟧日⟦2⟧⟦/2⟧😀⟦3/⟧"
+}

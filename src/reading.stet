@@ -41,3 +41,5 @@ spec fn hex_value(digits: [Int]) -> Int {
 
 // Text with no markers in it.
 pub spec fn plain(text: [u8]) -> [Item] { utf8_chars(text).map(code => Item.char(code)) }
+
+pub spec fn note(inside: [u8]) -> Item { :note(utf8_chars(inside)) }

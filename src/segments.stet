@@ -1,10 +1,13 @@
 // Reads a <seg>: its text, and the inline markers in it.
-import ./markers { Marker, PairId, Role }
+import ./markers { Marker, Number, PairId, Role }
 import ./problems { error, unsupported, warning }
 import ./xml { Tag }
 
 // `text` is the whole passage, without its markers or the native codes inside them.
-pub data Segment { text: Text = "", markers: List<Marker> = [] }
+pub type Segment { pub readonly text: Text = "", pub readonly markers: List<Marker> = [] }
+  // The markers are in the order of the text, and none is inside a character.
+  claim every marker in @markers { @text.is_boundary(marker.position) }
+  claim every at in 1..@markers.size { @markers[at - 1].position <= @markers[at].position }
 
 // An open element whose content is part of the passage.
 type Wrapper = highlight(offset: Size) | unknown
@@ -14,13 +17,13 @@ pub fn read_segment(edit reader: xml.Reader) -> Segment {
   var segment = Segment {}, wrappers = List<Wrapper>()
   loop {
     match reader.next() {
-      some(:text(text, _)) => segment.text.add(text)
+      some(:text(text, _)) => segment.add_text(text)
       some(:element(tag)) => if read_inline(edit reader, tag, edit segment) is some(wrapper) {
         wrappers.push(wrapper)
       }
       none => match wrappers.pop() {
         some(:highlight(offset)) =>
-          segment.add(Marker { role: :closer, pair: :element(offset), offset })
+          segment.add_marker(Marker { role: :closer, pair: :element(offset), offset })
         some(:unknown) => {}
         none => break
       }
@@ -32,7 +35,9 @@ pub fn read_segment(edit reader: xml.Reader) -> Segment {
   segment
 }
 
-fn Segment.add(edit self, take marker: Marker) {
+fn Segment.add_text(edit self, text: Str) { @text.add(text) }
+
+fn Segment.add_marker(edit self, take marker: Marker) {
   @markers.push(Marker { ..marker, position: @text.size })
 }
 
@@ -49,7 +54,7 @@ fn read_inline(edit reader: xml.Reader, tag: Tag, edit segment: Segment) -> Wrap
   pair: PairId = if i is some(number) { :i(number) } else { :element(tag.offset) }
   is_highlight = tag.name == "hi"
   has_subflow = not is_highlight and skip_native_code(edit reader, tag)
-  segment.add(Marker { role, pair, x, offset: tag.offset, has_subflow })
+  segment.add_marker(Marker { role, pair, x, offset: tag.offset, has_subflow })
   if is_highlight { :highlight(tag.offset) } else { none }
 }
 
@@ -72,7 +77,7 @@ fn role_of(edit reader: xml.Reader, tag: Tag) -> Role? {
 
 // Returns the one spelling of an i or an x, so that 7 and 007 are the same. They're only ever
 // compared, so they stay as text and can be of any size. A blank one counts as missing.
-fn read_number(edit reader: xml.Reader, tag: Tag, name: Str) -> Text? {
+fn read_number(edit reader: xml.Reader, tag: Tag, name: Str) -> Number? {
   value = (try tag.attributes.get(name)).trim()
   if value.is_empty() or not value.bytes.all(byte => byte.is_digit()) {
     reader.problems.push(warning(tag.offset, "{name}=\"{value}\" should be a number"))

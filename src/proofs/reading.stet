@@ -50,6 +50,13 @@ proof fn reads_brackets(inside: [u8]) {
   prove read_back(codes[codes.size..]) == some([])
 }
 
+pub proof fn reads_note(inside: [u8]) {
+  require is_utf8(inside), every code in utf8_chars(inside) { code != closing and code != '\\' }
+  claim reads_as("⟦".bytes + inside + "⟧", [note(inside)])
+
+  reads_brackets(inside)
+}
+
 pub proof fn reads_hex_escape(digits: [u8]) {
   require every digit in digits { digit is '0'..='9' | 'A'..='F' }
   claim reads_as(`⟦\u`.bytes + digits + "⟧", [Item.char(value_of_digits(digits, 16))])
@@ -72,3 +79,5 @@ proof fn hex_values_agree(digits: [u8]) {
       == digits[..digits.size - 1].map(byte => Int(byte))
   }
 }
+
+pub proof fn reads_nothing() { claim reads_as("", []) }
