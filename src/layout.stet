@@ -1,7 +1,7 @@
 // Lays a unit's two passages out side by side.
 import unicode
 import ./labels { Side }
-import ./notation { escape }
+import ./notation { escape, missing }
 import ./tmx { Unit }
 import ./wrapping { wrap }
 
@@ -16,7 +16,6 @@ pub type Width = Int where 20 <= it <= 65_535
 
 pub type Layout = columns(Width) | tab_separated
 
-const missing = "⟦missing⟧"
 const divider = " │ "
 
 spec fn shows(cell: Text?, unit: Unit, language: Str, side: Side) -> Bool {

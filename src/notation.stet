@@ -2,11 +2,14 @@
 // braces, angle brackets and backslashes, which memories are full of, never need escaping.
 import ./labels { Label, Side, label_markers, spelling }
 import ./markers { Role, find_partners, lacks_partner }
-import ./reading { Item, note, plain, reads_as }
+import ./reading { Item, note, plain, reads_as, text_in }
 import ./safety { is_inert }
 import ./segments { Segment }
 
 part proofs/notation
+
+// Stands in for the passage of a language that the unit lacks.
+pub const missing = "⟦missing⟧"
 
 // README.md's table of what's between a marker's brackets.
 spec fn marker_form(role: Role, label: [u8], is_unpaired: Bool) -> [u8] {
@@ -60,6 +63,9 @@ pub fn passage(segment: Segment, side: Side) -> Text {
   claim reads_as(result, items_of(segment, label_markers(segment.markers, side)))
   claim is_inert(result)
 
+  // No passage looks like the lack of one, even if an x is "missing".
+  claim result != missing
+
   partners = find_partners(segment.markers)
   marker_labels = label_markers(segment.markers, side)
   var printed = Printed.new(), position = 0
@@ -76,7 +82,40 @@ pub fn passage(segment: Segment, side: Side) -> Text {
   }
 
   printed.add_text(segment.text[position..])
+  proof is_never_missing(segment, marker_labels)
   take printed.text
+}
+
+// Strike the markers out of a printed passage, and what's left is the segment's text.
+pub proof fn text_comes_through(segment: Segment, marker_labels: [Label]) {
+  require marker_labels.size == segment.markers.size
+  claim text_in(items_of(segment, marker_labels)) == utf8_chars(segment.text)
+
+  text_until(segment, marker_labels, segment.markers.size, segment.text.size)
+}
+
+// Two markers only look alike if they have the same label and the same role.
+pub proof fn markers_print_differently(
+  a: Role,
+  a_label: Label,
+  is_a_unpaired: Bool,
+  b: Role,
+  b_label: Label,
+  is_b_unpaired: Bool,
+) {
+  spec a_form = marker_form(a, spelling(a_label), is_a_unpaired)
+  spec b_form = marker_form(b, spelling(b_label), is_b_unpaired)
+  claim if note(a_form) == note(b_form) { a == b and a_label == b_label }
+  claim if note(a_form) == note(b_form) and a is :opener | :closer {
+    is_a_unpaired == is_b_unpaired
+  }
+
+  marker_is_a_note(a, a_label, is_a_unpaired)
+  marker_is_a_note(b, b_label, is_b_unpaired)
+  utf8_back(a_form, b_form)
+  form_reads_back(a, a_label, is_a_unpaired)
+  form_reads_back(b, b_label, is_b_unpaired)
+  labels.labels_print_differently(a_label, b_label)
 }
 
 // Spells out the brackets themselves, and the characters that a terminal would act on.

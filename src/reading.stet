@@ -43,3 +43,8 @@ spec fn hex_value(digits: [Int]) -> Int {
 pub spec fn plain(text: [u8]) -> [Item] { utf8_chars(text).map(code => Item.char(code)) }
 
 pub spec fn note(inside: [u8]) -> Item { :note(utf8_chars(inside)) }
+
+// What's left once the notes are struck out.
+pub spec fn text_in(items: [Item]) -> [Int] {
+  items.flat_map(item => if item is :char(code) { [code] } else { [] })
+}

@@ -81,3 +81,12 @@ proof fn hex_values_agree(digits: [u8]) {
 }
 
 pub proof fn reads_nothing() { claim reads_as("", []) }
+
+pub proof fn text_join(a: [Item], b: [Item]) { claim text_in(a + b) == text_in(a) + text_in(b) }
+
+pub proof fn plain_is_text(text: [u8]) {
+  claim text_in(plain(text)) == utf8_chars(text)
+
+  spec codes = utf8_chars(text)
+  prove every size in 0..=codes.size { text_in(plain(text)[..size]) == codes[..size] }
+}
