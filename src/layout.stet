@@ -1,15 +1,23 @@
-// Lays a unit's two passages out side by side.
+// Lays out what's printed: a unit's two passages side by side, or a file's summary.
 import unicode
 import ./labels { Side }
 import ./notation { escape, missing }
-import ./tmx { Unit }
+import ./problems
+import ./safety { is_inert, is_safe }
+import ./tmx { Summary, Unit }
 import ./wrapping { wrap }
 
 // The two chosen languages, as `tmx.language_key` spells them.
 pub data Languages { left: Text, right: Text }
 
 // A side is none if the unit doesn't have that language.
-pub data Row { number: Int, id: Text?, left: Text?, right: Text? }
+pub type Row { number: Int, id: Text?, left: Text?, right: Text? }
+  // Nothing from the file can start a line or a field, and so move the passages after it.
+  claim is_inert_cell(@id), is_inert_cell(@left), is_inert_cell(@right)
+
+spec fn is_inert_cell(cell: Text?) -> Bool {
+  if cell is some(text) { is_inert(text) }
+}
 
 // The columns of a whole line. A terminal counts them in 16 bits.
 pub type Width = Int where 20 <= it <= 65_535
@@ -44,28 +52,44 @@ fn printed_passage(unit: Unit, language: Str, side: Side) -> Text? {
 }
 
 pub fn Layout.titles(self, languages: Languages) -> Text {
+  claim is_safe(result)
+
   left = escape(languages.left)
   right = escape(languages.right)
   match self {
     :columns(width) => join_cells(left, right, width)
-    :tab_separated => "unit\ttuid\t{left}\t{right}\n"
+    :tab_separated => tab_separated("unit", "tuid", left, right)
   }
 }
 
 pub fn Layout.lines(self, row: Row) -> Text {
+  claim is_safe(result)
+
+  prove is_safe(""), is_safe(missing), is_safe(signed_decimal(row.number))
   match self {
     :columns(width) => columns(row, width)
     :tab_separated =>
-      "{row.number}\t{row.id else ""}\t{row.left else missing}\t{row.right else missing}\n"
+      tab_separated("{row.number}", row.id else "", row.left else missing, row.right else missing)
   }
 }
 
+fn tab_separated(number: Str, id: Str, left: Str, right: Str) -> Text {
+  claim if is_safe(number) and is_safe(id) and is_safe(left) and is_safe(right) { is_safe(result) }
+
+  prove is_safe("\t"), is_safe("\n")
+  "{number}\t{id}\t{left}\t{right}\n"
+}
+
 fn columns(row: Row, width: Width) -> Text {
+  claim is_safe(result)
+
   title = if row.id is some(id) { "── {row.number} ({id}) " } else { "── {row.number} " }
-  var text = unicode.pad_end(title, width, '─') + "\n"
+  var text = padded(title, width, '─') + "\n"
   left = cell_lines(row.left, width)
   right = cell_lines(row.right, width)
   for at in 0..max(left.size, right.size) {
+    invariant is_safe(text)
+
     text.add(join_cells(left.get(at) else "", right.get(at) else "", width))
   }
 
@@ -76,10 +100,38 @@ fn column_width(width: Width) -> Int { (width - divider.char_count()) / 2 }
 
 // Each line is in quotes, as in a PO file, so that spaces at its ends can be told from padding.
 fn cell_lines(passage: Text?, width: Width) -> List<Text> {
+  claim if is_inert_cell(passage) {
+    every line in result { is_safe(line) }
+  }
+
   wrap(passage else return [missing], column_width(width) - 2).map(line => "\"{line}\"")
 }
 
 fn join_cells(left: Str, right: Str, width: Width) -> Text {
-  start = unicode.pad_end(left, column_width(width)) + divider
-  if right.is_empty() { "{start.trim_end()}\n" } else { "{start}{right}\n" }
+  claim if is_safe(left) and is_safe(right) { is_safe(result) }
+
+  start = padded(left, column_width(width), ' ')
+  if right.is_empty() { "{start}{divider.trim_end()}\n" } else { "{start}{divider}{right}\n" }
+}
+
+fn padded(text: Str, width: Int, fill: Char) -> Text {
+  claim if is_safe(text) and fill is ' ' | '─' { is_safe(result) } by {
+    unfold is_safe(text)
+    unfold is_safe(result)
+  }
+
+  unicode.pad_end(text, width, fill)
+}
+
+pub fn summary_lines(summary: Summary) -> Text {
+  claim is_safe(result)
+
+  var text = ""
+  for language, count in summary.units_by_language {
+    invariant is_safe(text)
+
+    text.add("{escape(language)}: {count.with_noun("unit")}\n")
+  }
+
+  text + "{summary.unit_count.with_noun("unit")} in all, {problems.tally(summary.problems)}\n"
 }

@@ -4,6 +4,7 @@ import io
 import ./layout { Languages, Layout, Width }
 import ./notation { escape }
 import ./problems { Problem }
+import ./safety { is_inert, is_safe }
 import ./source { Source }
 import ./tmx
 
@@ -22,6 +23,14 @@ Command is cli.Cli
 ShowOptions is cli.Cli { width as "-w --width COLUMNS" }
 
 const fallback_width = 100
+
+// Nothing in a file can send a command to the terminal, or add a line to the messages.
+claim before Stdout.write(data) { is_safe(data) }
+claim before io.print_error(message) { is_inert(message) }
+
+// There's no other way to print, but for std's reports of a wrong command line or an io.Error.
+claim never uses Stdout except [io.with_stdout, cli.read, cli.report]
+claim never uses Log except [io.print_error, io.report, cli.report]
 
 fn main() -> u8 {
   command = cli.read<Command>("tmx") catch e { return cli.report(e) }
@@ -43,14 +52,7 @@ fn load(path: Path?) -> Source { source.decode(io.reader_or_stdin(path).read_all
 fn check(name: Str, file: Source) -> u8 {
   summary = tmx.read(file, _ => {})
   code = report(name, file, summary.problems)
-  io.with_stdout(add => {
-    for language, count in summary.units_by_language {
-      add("{escape(language)}: {count.with_noun("unit")}\n")
-    }
-
-    add("{summary.unit_count.with_noun("unit")} in all, {problems.tally(summary.problems)}\n")
-  })
-
+  io.with_stdout(add => add(layout.summary_lines(summary)))
   code
 }
 

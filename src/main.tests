@@ -124,6 +124,18 @@ test "nothing in a file reaches the terminal as a control character" with scenar
   })
 }
 
+test "an attribute can't add a row, a field or a message" with scenarios {
+  input = memory("<tu tuid='a&#9;b&#10;2'>{variant("e&#10;n", "<ph x='1&#10;2'/>")}</tu>")
+  with_tool(() => {
+    expect run_command("show - en en --tsv", input) == CommandResult {
+      exit_code: 2,
+      stdout: "unit\ttuid\ten\ten\n1\ta⟦\\t⟧b⟦\\n⟧2\t⟦missing⟧\t⟦missing⟧\n",
+      stderr: "-:2:54: warning: unit 1: x=\"1⟦\\n⟧2\" should be a number\n"
+        + "tmx: no unit has en; the file's languages are e⟦\\n⟧n\n",
+    }
+  })
+}
+
 test "--tsv prints each unit on one line" with scenarios {
   stdout = "unit\ttuid\tja\ten\n"
     + "1\treordered\t⟦1⟧赤い⟦/1⟧⟦2⟧フォルダー⟦/2⟧を開いてください。\t"

@@ -1,4 +1,5 @@
 // What can be wrong with a file, where it is, and what that means for the exit code.
+import ./safety { is_safe }
 
 // A warning never changes the exit code. `unsupported` means that a part of the file was left out.
 pub type Severity = warning | unsupported | error
@@ -43,9 +44,16 @@ pub fn describe(problems: [Problem], text: Str) -> List<Text> {
 
 // Returns a text such as "1 error, 0 unsupported, 2 warnings".
 pub fn tally(problems: [Problem]) -> Text {
+  claim is_safe(result)
+
   errors = problems.count(problem => problem.severity == :error).with_noun("error")
   left_out = problems.count(problem => problem.severity == :unsupported).with_commas()
   warnings = problems.count(problem => problem.severity == :warning).with_noun("warning")
+  prove is_safe(errors),
+    is_safe(left_out),
+    is_safe(warnings),
+    is_safe(", "),
+    is_safe(" unsupported, ")
   "{errors}, {left_out} unsupported, {warnings}"
 }
 

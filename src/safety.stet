@@ -13,6 +13,32 @@ pub spec fn is_inert(text: [u8]) -> Bool {
   is_utf8(text) and every code in utf8_chars(text) { not is_command(code) }
 }
 
+// Safe text may also have the line breaks and tabs that lay it out.
+pub spec fn is_safe(text: [u8]) -> Bool {
+  opaque
+  is_utf8(text) and every code in utf8_chars(text) { code is '\n' | '\t' or not is_command(code) }
+}
+
+pub proof fn inert_is_safe(text: [u8]) {
+  about is_inert(text)
+  claim if is_inert(text) { is_safe(text) }
+}
+
+pub proof fn safe_join(a: [u8], b: [u8]) {
+  about is_safe(a + b)
+  claim if is_safe(a) and is_safe(b) { is_safe(a + b) } by {
+    utf8_join(a, b)
+    utf8_chars_join(a, b)
+  }
+}
+
+pub proof fn safe_cut(text: [u8], at: Int) {
+  require is_safe(text), text.is_boundary(at)
+  claim is_safe(text[..at]), is_safe(text[at..])
+
+  utf8_chars_cut(text, at)
+}
+
 pub proof fn inert_join(a: [u8], b: [u8]) {
   require is_inert(a), is_inert(b)
   claim is_inert(a + b)
@@ -35,4 +61,20 @@ pub proof fn ascii_is_inert(text: [u8]) {
   claim is_inert(text)
 
   ascii_chars(text)
+}
+
+pub proof fn numbers_are_safe(number: Int) {
+  about is_safe(signed_decimal(number))
+  claim is_safe(signed_decimal(number))
+
+  prove every byte in signed_decimal(number) { byte is '-' | '0'..='9' }
+  ascii_is_inert(signed_decimal(number))
+}
+
+pub proof fn counts_are_safe(number: Int) {
+  about is_safe(decimal_with_commas(number))
+  claim is_safe(decimal_with_commas(number))
+
+  prove every byte in decimal_with_commas(number) { byte is '-' | ',' | '0'..='9' }
+  ascii_is_inert(decimal_with_commas(number))
 }

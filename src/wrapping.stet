@@ -1,14 +1,23 @@
 // Breaks a printed passage into lines. Unlike most word wrapping, it drops no spaces.
 import unicode
+import ./safety { is_safe }
 
 // An empty passage is one empty line.
 pub fn wrap(passage: Str, width: Int) -> List<Str> {
   claim result.size >= 1
   claim result.join("") == passage
+  claim if is_safe(passage) {
+    every line in result { is_safe(line) }
+  }
 
   var lines = List<Str>(), rest = passage
   loop {
+    invariant if is_safe(passage) {
+      is_safe(rest) and every line in lines { is_safe(line) }
+    }
+
     size = first_line_size(rest, width)
+    proof if is_safe(rest) and rest.is_boundary(size) { safety.safe_cut(rest, size) }
     lines.push(rest[..size])
     rest = rest[size..]
     if rest.is_empty() { return lines }
