@@ -19,27 +19,79 @@ pub fn error(offset: Size, message: Str) -> Problem {
   Problem { severity: :error, offset, message }
 }
 
-// Returns a line for each problem, such as "3:14: error: …", in the order of the file. Lines and
-// columns count from 1, and a column is a character.
+// Lines and columns count from 1, and a column is a character.
+spec fn line_after(chars: [Int]) -> Int { 1 + chars.count(char => char == '\n') }
+
+spec fn column_after(chars: [Int]) -> Int {
+  last = chars.last() else return 1
+  if last == '\n' { 1 } else { column_after(chars[..chars.size - 1]) + 1 }
+}
+
+// A line such as "3:14: error: …".
+pub spec fn description(problem: Problem, text: [u8]) -> [u8] {
+  opaque
+  before = utf8_chars(text[..min(problem.offset, text.size)])
+  "{line_after(before)}:{column_after(before)}: {problem.severity.name}: {problem.message}"
+}
+
+// Returns a line for each problem, in the order of the file.
 //
 // This reads the text once, since a memory may be a single long line with many problems.
 pub fn describe(problems: [Problem], text: Str) -> List<Text> {
-  var lines = List<Text>(), line = 1, column = 1, counted = 0
-  for problem in problems.sorted_by(each => each.offset) {
-    for char in text[counted..problem.offset].chars {
-      if char == '\n' {
-        line += 1
-        column = 1
-      } else {
-        column += 1
-      }
-    }
+  claim result.size == problems.size
+  claim every problem in problems {
+    any line in result { line == description(problem, text) }
+  }
 
-    counted = problem.offset
-    lines.push("{line}:{column}: {problem.severity.name}: {problem.message}")
+  var lines = List<Text>(), place = Place {}
+  sorted = problems.sorted_by(each => each.offset)
+  for at, problem in sorted {
+    invariant place.is_in(text) and lines.size == at
+    invariant every done in 0..at { lines[done] == description(sorted[done], text) }
+
+    place.advance(text, problem.offset)
+    lines.push("{place.line}:{place.column}: {problem.severity.name}: {problem.message}")
+    prove lines[at] == description(problem, text) by { unfold description(problem, text) }
   }
 
   lines
+}
+
+data Place { offset: Size = 0, line: Int = 1, column: Int = 1 }
+
+spec fn Place.is_in(self, text: Str) -> Bool {
+  text.is_boundary(@offset)
+    and @line == line_after(utf8_chars(text[..@offset]))
+    and @column == column_after(utf8_chars(text[..@offset]))
+}
+
+fn Place.advance(edit self, text: Str, offset: Size) {
+  proved require @is_in(text)
+  claim @is_in(text) and @offset == offset
+
+  skipped = text[@offset..offset]
+  spec var passed = utf8_chars(text[..@offset])
+  prove passed + utf8_chars(skipped) == utf8_chars(text[..offset]) by {
+    utf8_chars_cut(text, @offset)
+    utf8_chars_join(text[..@offset], skipped)
+    prove text[..@offset] + skipped == text[..offset]
+  }
+
+  for char in skipped.chars {
+    invariant @line == line_after(passed) and @column == column_after(passed)
+    invariant passed + utf8_chars(_rest) == utf8_chars(text[..offset])
+
+    if char == '\n' {
+      @line += 1
+      @column = 1
+    } else {
+      @column += 1
+    }
+
+    spec passed = passed + [Int(char)]
+  }
+
+  @offset = offset
 }
 
 // Returns a text such as "1 error, 0 unsupported, 2 warnings".
@@ -57,10 +109,15 @@ pub fn tally(problems: [Problem]) -> Text {
   "{errors}, {left_out} unsupported, {warnings}"
 }
 
+pub spec fn are_warnings(problems: [Problem]) -> Bool {
+  every problem in problems { problem.severity == :warning }
+}
+
 pub fn exit_code(problems: [Problem]) -> u8 {
   // A file passes exactly when it has nothing worse than warnings.
-  claim (result == 0) == every problem in problems { problem.severity == :warning }
+  claim (result == 0) == are_warnings(problems)
   claim (result == 1) == problems.any(problem => problem.severity == :error)
+  claim result is 0 | 1 | 3
 
   if problems.any(problem => problem.severity == :error) { return 1 }
   if problems.any(problem => problem.severity == :unsupported) { return 3 }
