@@ -3,7 +3,8 @@ import cli
 import io
 import ./layout { Languages, Layout, Width }
 import ./notation { escape }
-import ./problems { Problem }
+import ./problems { Problem, are_warnings, description }
+import ./reading { plain, reads_as }
 import ./safety { is_inert, is_safe }
 import ./source { Source }
 import ./tmx
@@ -32,12 +33,35 @@ claim before io.print_error(message) { is_inert(message) }
 claim never uses Stdout except [io.with_stdout, cli.read, cli.report]
 claim never uses Log except [io.print_error, io.report, cli.report]
 
+// Standard error has had this line, after the file's name.
+spec fn is_shown(line: [u8], name: Str) -> Bool {
+  any io.print_error(message) returned _ { reads_as(message, plain(name.bytes + ":" + line)) }
+}
+
+// The file was read, all of its problems were shown, and the exit code agrees with them.
+spec fn is_checked(name: Str, file: Source, code: u8) -> Bool {
+  any tmx.read(read_file, _) returned summary {
+    read_file == file
+      and (every problem in summary.problems { is_shown(description(problem, file.text), name) })
+      and (code != 0 or are_warnings(summary.problems))
+      and (code == 1) == summary.problems.any(problem => problem.severity == :error)
+  }
+}
+
 fn main() -> u8 {
+  claim cli.read failed _ or run called
+  claim every run returned code { result == code }
+  claim if run failed _ { result == 2 }
+
   command = cli.read<Command>("tmx") catch e { return cli.report(e) }
   run(command) catch e { io.report(2, "tmx: {e}") }
 }
 
 fn run(command: Command) -> u8 {
+  claim if succeeds {
+    any load returned file { is_checked(command.input().text(), file, result) }
+  }
+
   match command {
     :check(input) => check(input.text(), load(input.path()))
     :show(input, left, right, options) => {
@@ -47,9 +71,17 @@ fn run(command: Command) -> u8 {
   }
 }
 
+spec fn Command.input(self) -> cli.FileOrDash {
+  match self {
+    :check(input) | :show(input, _, _, _) => input
+  }
+}
+
 fn load(path: Path?) -> Source { source.decode(io.reader_or_stdin(path).read_all()) }
 
 fn check(name: Str, file: Source) -> u8 {
+  claim if succeeds { is_checked(name, file, result) }
+
   summary = tmx.read(file, _ => {})
   code = report(name, file, summary.problems)
   io.with_stdout(add => add(layout.summary_lines(summary)))
@@ -57,6 +89,8 @@ fn check(name: Str, file: Source) -> u8 {
 }
 
 fn show(name: Str, file: Source, languages: Languages, style: Layout) -> u8 {
+  claim if succeeds { is_checked(name, file, result) }
+
   var summary = tmx.Summary {}
   io.with_stdout(add => {
     add(style.titles(languages))
@@ -89,6 +123,16 @@ fn absent_languages(summary: tmx.Summary, languages: Languages) -> Text? {
 
 // Prints the problems on standard error, and returns the exit code that they call for.
 fn report(name: Str, file: Source, found: [Problem]) -> u8 {
-  for line in problems.describe(found, file.text) { io.print_error(escape("{name}:{line}")) }
+  claim every problem in found { is_shown(description(problem, file.text), name) }
+  claim io.print_error.calls.size == found.size
+  claim result == problems.exit_code(found)
+
+  lines = problems.describe(found, file.text)
+  for at, line in lines {
+    invariant every done in 0..at { is_shown(lines[done], name) }
+
+    io.print_error(escape("{name}:{line}"))
+  }
+
   problems.exit_code(found)
 }

@@ -113,6 +113,18 @@ test "a language that no unit has is pointed out" with scenarios {
   })
 }
 
+test "a missing language hides neither a problem nor an error's exit code" with scenarios {
+  with_tool(() => {
+    broken = run_command("show - en fr", memory("<tu>{variant("en", "<ept i='1'/>")}</tu>"))
+    expect broken.exit_code == 1 and broken.stderr.lines().size == 2
+
+    subflow = memory("<tu>{variant("en", "<ph><sub/></ph>")}</tu>")
+    expect run_command("show - en en", subflow).exit_code == 3
+    partial = run_command("show - en fr", subflow)
+    expect partial.exit_code == 2 and partial.stderr.contains("unsupported: unit 1: the subflow")
+  })
+}
+
 test "nothing in a file reaches the terminal as a control character" with scenarios {
   attack = "\u{9b}2J\u{1b}[2J\u{202e}"
   content = "{attack}<ph x='{attack}'/><bpt i='{attack}'/>"
