@@ -1,5 +1,5 @@
 // The inline markers of one segment, and which of them form pairs.
-import ./problems { Problem, error, warning }
+import ./problems { Problem, error, has_error_at, warning }
 
 pub type Role =
   | opener           // <bpt>, or the start of <hi>
@@ -82,15 +82,15 @@ pub spec fn lacks_partner(markers: [Marker], at: Int) -> Bool {
     and every other in 0..markers.size { not are_partners(markers, at, other) }
 }
 
-pub fn report_unpaired(markers: [Marker]) -> List<Problem> {
-  // Each opener or closer without a partner gets an error at its own location.
-  claim every at in 0..markers.size {
-    if lacks_partner(markers, at) {
-      any problem in result {
-        problem.severity == :error and problem.offset == markers[at].offset
-      }
-    }
+// Each opener or closer without a partner has an error at its own location.
+pub spec fn are_unpaired_reported(markers: [Marker], found: [Problem]) -> Bool {
+  every at in 0..markers.size {
+    if lacks_partner(markers, at) { has_error_at(found, markers[at].offset) }
   }
+}
+
+pub fn report_unpaired(markers: [Marker]) -> List<Problem> {
+  claim are_unpaired_reported(markers, result)
 
   // No other marker is reported.
   claim every problem in result {

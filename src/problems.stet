@@ -19,6 +19,17 @@ pub fn error(offset: Size, message: Str) -> Problem {
   Problem { severity: :error, offset, message }
 }
 
+pub spec fn has_error_at(problems: [Problem], offset: Int) -> Bool {
+  any problem in problems { problem.severity == :error and problem.offset == offset }
+}
+
+// No problem has been dropped, moved or made milder, though its message may have changed.
+pub spec fn keeps(before: [Problem], after: [Problem]) -> Bool {
+  before.size <= after.size and every at in 0..before.size {
+    after[at].severity == before[at].severity and after[at].offset == before[at].offset
+  }
+}
+
 // Lines and columns count from 1, and a column is a character.
 spec fn line_after(chars: [Int]) -> Int { 1 + chars.count(char => char == '\n') }
 

@@ -1,6 +1,6 @@
 // Reads a <seg>: its text, and the inline markers in it.
 import ./markers { Marker, Number, PairId, Role }
-import ./problems { error, unsupported, warning }
+import ./problems { error, keeps, unsupported, warning }
 import ./xml { Tag }
 
 // `text` is the whole passage, without its markers or the native codes inside them.
@@ -14,6 +14,11 @@ type Wrapper = highlight(offset: Size) | unknown
 
 // Reads from after the <seg> to past its end tag, and adds what's wrong to the reader's problems.
 pub fn read_segment(edit reader: xml.Reader) -> Segment {
+  claim keeps(old reader.problems, reader.problems)
+  claim if succeeds {
+    markers.are_unpaired_reported(result.markers, reader.problems)
+  }
+
   var segment = Segment {}, wrappers = List<Wrapper>()
   loop {
     match reader.next() {
@@ -30,8 +35,8 @@ pub fn read_segment(edit reader: xml.Reader) -> Segment {
     }
   }
 
-  reader.problems.append(markers.report_unpaired(segment.markers))
-  reader.problems.append(markers.report_repeats(segment.markers))
+  reader.report_all(markers.report_unpaired(segment.markers))
+  reader.report_all(markers.report_repeats(segment.markers))
   segment
 }
 
@@ -45,7 +50,7 @@ fn Segment.add_marker(edit self, take marker: Marker) {
 fn read_inline(edit reader: xml.Reader, tag: Tag, edit segment: Segment) -> Wrapper? {
   role = role_of(edit reader, tag) else {
     message = "<{tag.name}> isn't allowed in <seg>, so only its text is kept"
-    reader.problems.push(error(tag.offset, message))
+    reader.report(error(tag.offset, message))
     return :unknown
   }
 
@@ -67,7 +72,7 @@ fn role_of(edit reader: xml.Reader, tag: Tag) -> Role? {
       some("begin") => :isolated_opener
       some("end") => :isolated_closer
       else => {
-        reader.problems.push(error(tag.offset, `<it> needs pos="begin" or pos="end"`))
+        reader.report(error(tag.offset, `<it> needs pos="begin" or pos="end"`))
         :standalone
       }
     }
@@ -80,7 +85,7 @@ fn role_of(edit reader: xml.Reader, tag: Tag) -> Role? {
 fn read_number(edit reader: xml.Reader, tag: Tag, name: Str) -> Number? {
   value = (try tag.attributes.get(name)).trim()
   if value.is_empty() or not value.bytes.all(byte => byte.is_digit()) {
-    reader.problems.push(warning(tag.offset, "{name}=\"{value}\" should be a number"))
+    reader.report(warning(tag.offset, "{name}=\"{value}\" should be a number"))
     return if value.is_empty() { none } else { value }
   }
 
@@ -96,7 +101,7 @@ fn skip_native_code(edit reader: xml.Reader, marker: Tag) -> Bool {
     if tag.name == "sub" {
       has_subflow = true
       message = "the subflow in <sub> is neither checked nor printed"
-      reader.problems.push(unsupported(tag.offset, message))
+      reader.report(unsupported(tag.offset, message))
       reader.skip_element()
     } else {
       reader.reject(tag, marker.name)

@@ -1,5 +1,6 @@
 // Reads the structure of a TMX document, and passes on its translation units one at a time.
-import ./problems { Problem, error, unsupported, warning }
+import ./markers { are_unpaired_reported }
+import ./problems { Problem, error, keeps, unsupported, warning }
 import ./segments { Segment }
 import ./source { Source }
 import ./xml { Reader, Tag }
@@ -17,18 +18,27 @@ pub data Summary {
 // Language tags ignore case.
 pub fn language_key(tag: Str) -> Text { tag.trim().lower_ascii() }
 
+// No segment that's been read has an unpaired marker without its error.
+spec fn are_reported(found: [Problem]) -> Bool {
+  every segments.read_segment returned segment { are_unpaired_reported(segment.markers, found) }
+}
+
 // Goes on after a mistake in the TMX. It stops at one in the XML's markup, and then `handle` has
 // had the units that ended before that.
 pub fn read<E>(file: Source, handle: fn(Unit) fails E) -> Summary {
+  claim if succeeds { are_reported(result.problems) }
+
   var reader = Reader(file), summary = Summary {}
   read_document(edit reader, edit summary, handle) catch Problem(problem) {
-    reader.problems.push(Problem { ..problem, message: "{problem.message} (reading stopped here)" })
+    reader.report(Problem { ..problem, message: "{problem.message} (reading stopped here)" })
   }
 
-  Summary { ..summary, problems: take reader.problems }
+  Summary { ..summary, problems: reader.into_problems() }
 }
 
 fn read_document<E>(edit reader: Reader, edit summary: Summary, handle: fn(Unit) fails E) {
+  claim keeps(old reader.problems, reader.problems), are_reported(reader.problems)
+
   root = reader.read_root()
   if root.name != "tmx" {
     fail error(root.offset, "expected <tmx>, but found <{root.name}>")
@@ -47,7 +57,7 @@ fn read_document<E>(edit reader: Reader, edit summary: Summary, handle: fn(Unit)
   }
 
   if parts != ["header", "body"] {
-    reader.problems.push(error(root.offset, "<tmx> needs one <header> and then one <body>"))
+    reader.report(error(root.offset, "<tmx> needs one <header> and then one <body>"))
   }
 
   reader.finish()
@@ -56,8 +66,8 @@ fn read_document<E>(edit reader: Reader, edit summary: Summary, handle: fn(Unit)
 fn check_version(edit reader: Reader, root: Tag) {
   match root.attributes.get("version") {
     some("1.4" | "1.4b") => {}
-    some(version) => reader.problems.push(unsupported(root.offset, "TMX {version} is read as 1.4b"))
-    none => reader.problems.push(error(root.offset, "<tmx> has no version attribute"))
+    some(version) => reader.report(unsupported(root.offset, "TMX {version} is read as 1.4b"))
+    none => reader.report(error(root.offset, "<tmx> has no version attribute"))
   }
 }
 
@@ -68,13 +78,13 @@ const header_attributes: List<Text> = [
 fn read_header(edit reader: Reader, header: Tag) {
   missing = header_attributes.filter(name => not header.attributes.has(name))
   if not missing.is_empty() {
-    reader.problems.push(warning(header.offset, "<header> should have {missing.join(", ")}"))
+    reader.report(warning(header.offset, "<header> should have {missing.join(", ")}"))
   }
 
   while next_child(edit reader, "header", ["note", "prop", "ude"]) is some(tag) {
     if tag.name == "ude" {
       message = "the characters that <ude> defines are neither checked nor replaced"
-      reader.problems.push(unsupported(tag.offset, message))
+      reader.report(unsupported(tag.offset, message))
       reader.skip_element()
     } else {
       skip_annotation(edit reader, tag)
@@ -83,6 +93,8 @@ fn read_header(edit reader: Reader, header: Tag) {
 }
 
 fn read_body<E>(edit reader: Reader, edit summary: Summary, handle: fn(Unit) fails E) {
+  claim keeps(old reader.problems, reader.problems), are_reported(reader.problems)
+
   while next_child(edit reader, "body", ["tu"]) is some(tag) {
     unit = read_unit(edit reader, tag, summary.unit_count + 1)
     summary.unit_count += 1
@@ -92,6 +104,8 @@ fn read_body<E>(edit reader: Reader, edit summary: Summary, handle: fn(Unit) fai
 }
 
 fn read_unit(edit reader: Reader, tu: Tag, number: Int) -> Unit {
+  claim keeps(old reader.problems, reader.problems), are_reported(reader.problems)
+
   first_problem = reader.problems.size
   var passages = Map<Text, Segment>(), has_variant = false
   while next_child(edit reader, "tu", ["note", "prop", "tuv"]) is some(tag) {
@@ -103,15 +117,14 @@ fn read_unit(edit reader: Reader, tu: Tag, number: Int) -> Unit {
     }
   }
 
-  if not has_variant { reader.problems.push(error(tu.offset, "<tu> has no <tuv>")) }
-  for edit problem in reader.problems[first_problem..] {
-    problem.message = "unit {number}: {problem.message}"
-  }
-
+  if not has_variant { reader.report(error(tu.offset, "<tu> has no <tuv>")) }
+  if reader.problems.size > first_problem { reader.prefix_problems(first_problem, "unit {number}") }
   Unit { number, id: tu.attributes.get("tuid"), passages }
 }
 
 fn read_variant(edit reader: Reader, tuv: Tag, edit passages: Map<Text, Segment>) {
+  claim keeps(old reader.problems, reader.problems), are_reported(reader.problems)
+
   language = language_of(edit reader, tuv)
   var segment: Segment? = none
   while next_child(edit reader, "tuv", ["note", "prop", "seg"]) is some(tag) {
@@ -120,15 +133,15 @@ fn read_variant(edit reader: Reader, tuv: Tag, edit passages: Map<Text, Segment>
     } else if segment is none {
       segment = segments.read_segment(edit reader)
     } else {
-      reader.problems.push(error(tag.offset, "<tuv> has another <seg>, which is left out"))
+      reader.report(error(tag.offset, "<tuv> has another <seg>, which is left out"))
       reader.skip_element()
     }
   }
 
-  passage = take segment else return reader.problems.push(error(tuv.offset, "<tuv> has no <seg>"))
+  passage = take segment else return reader.report(error(tuv.offset, "<tuv> has no <seg>"))
   key = language else return
   if passages.has(key) {
-    reader.problems.push(warning(tuv.offset, "only the unit's first {key} variant is printed"))
+    reader.report(warning(tuv.offset, "only the unit's first {key} variant is printed"))
   } else {
     passages[key] = passage
   }
@@ -137,11 +150,11 @@ fn read_variant(edit reader: Reader, tuv: Tag, edit passages: Map<Text, Segment>
 fn language_of(edit reader: Reader, tuv: Tag) -> Text? {
   if tuv.attributes.get("xml:lang") is some(tag) and not tag.is_blank() { return language_key(tag) }
   if tuv.attributes.get("lang") is some(tag) and not tag.is_blank() {
-    reader.problems.push(warning(tuv.offset, "lang is deprecated, and is read as xml:lang"))
+    reader.report(warning(tuv.offset, "lang is deprecated, and is read as xml:lang"))
     return language_key(tag)
   }
 
-  reader.problems.push(error(tuv.offset, "<tuv> has no xml:lang"))
+  reader.report(error(tuv.offset, "<tuv> has no xml:lang"))
   none
 }
 
@@ -162,7 +175,7 @@ fn next_child(edit reader: Reader, parent: Str, names: [Str]) -> Tag? {
         reader.reject(tag, parent)
       }
       :text(text, offset) => if not text.trim_chars(xml_chars.spaces).is_empty() {
-        reader.problems.push(error(offset, "text isn't allowed in <{parent}>"))
+        reader.report(error(offset, "text isn't allowed in <{parent}>"))
       }
     }
   }

@@ -66,6 +66,20 @@ test "broken XML stops the reading, after the units before it" {
     == ["1 - en=a", "3:5: error: expected </tu>, but found </tuv> (reading stopped here)"]
 }
 
+test "an unpaired marker is reported in a variant that's left out, or before broken XML" {
+  unpaired = `<ept i="1"> has no open <bpt> before it in its segment`
+  expect outline(memory("<tu>{variant("en", "a")}\n{variant("en", "<ept i='1'/>")}</tu>")) == [
+    "1 - en=a",
+    "3:1: warning: unit 1: only the unit's first en variant is printed",
+    "3:25: error: unit 1: {unpaired}",
+  ]
+
+  expect outline(memory("<tu>{variant("en", "<ept i='1'/>")}\n")) == [
+    "2:29: error: {unpaired}",
+    "3:1: error: expected </tu>, but found </body> (reading stopped here)",
+  ]
+}
+
 test "the root and the header are checked" {
   expect outline(memory("")) == []
   expect outline("<xliff/>")

@@ -3,7 +3,7 @@
 // A mistake in a character or a reference is noted in `problems`, and the text is kept as it was
 // written. A mistake in the markup fails with a Problem, since what follows could belong anywhere.
 import scan
-import ./problems { Problem, error, unsupported, warning }
+import ./problems { Problem, error, keeps, unsupported, warning }
 import ./source { Source }
 import ./xml_chars { spaces }
 
@@ -15,15 +15,27 @@ pub data Tag { name: Str, attributes: Map<Str, Text>, offset: Size }
 pub type Content = element(Tag) | text(Text, offset: Size)
 
 pub type Reader {
-  pub problems: List<Problem> = [],
+  pub readonly problems: List<Problem> = [],
   file: read Source,
   input: scan.Scanner,
   open_names: List<Str> = [],
   is_in_empty_tag: Bool = false,
   has_doctype: Bool = false,
 }
+  claim every method { keeps(old @problems, @problems) }
 
 pub fn Reader.new(file: Source) -> Reader { Reader { file, input: scan.new(file.text) } }
+
+pub fn Reader.report(edit self, take problem: Problem) { @problems.push(problem) }
+
+pub fn Reader.report_all(edit self, take found: List<Problem>) { @problems.append(found) }
+
+// Says which part of the file the problems from `first` on are in, as in "unit 3: …".
+pub fn Reader.prefix_problems(edit self, first: Size, place: Str) {
+  for edit problem in @problems[first..] { problem.message = "{place}: {problem.message}" }
+}
+
+pub fn Reader.into_problems(take self) -> List<Problem> { take @problems }
 
 // Reads up to the root element's start tag, and returns that.
 pub fn Reader.read_root(edit self) -> Tag {
