@@ -19,6 +19,16 @@ pub fn error(offset: Size, message: Str) -> Problem {
   Problem { severity: :error, offset, message }
 }
 
+// A problem that ends the reading. The rest of the file goes unchecked, so it can't be a warning.
+pub type Stop { pub readonly problem: Problem }
+  claim @problem.severity != :warning
+
+pub fn Stop.new(take problem: Problem) -> Stop {
+  proved require problem.severity != :warning
+
+  Stop { problem }
+}
+
 pub spec fn has_error_at(problems: [Problem], offset: Int) -> Bool {
   any problem in problems { problem.severity == :error and problem.offset == offset }
 }

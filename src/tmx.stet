@@ -1,6 +1,6 @@
 // Reads the structure of a TMX document, and passes on its translation units one at a time.
 import ./markers { are_unpaired_reported }
-import ./problems { Problem, error, keeps, unsupported, warning }
+import ./problems { Problem, Stop, are_warnings, error, keeps, unsupported, warning }
 import ./segments { Segment }
 import ./source { Source }
 import ./xml { Reader, Tag }
@@ -28,8 +28,12 @@ spec fn are_reported(found: [Problem]) -> Bool {
 pub fn read<E>(file: Source, handle: fn(Unit) fails E) -> Summary {
   claim if succeeds { are_reported(result.problems) }
 
+  // A file only passes if all of it was decoded and read.
+  claim if succeeds and are_warnings(result.problems) { file.is_whole and Reader.finish returned _ }
+
   var reader = Reader(file), summary = Summary {}
-  read_document(edit reader, edit summary, handle) catch Problem(problem) {
+  read_document(edit reader, edit summary, handle) catch Stop(stop) {
+    problem = stop.problem
     reader.report(Problem { ..problem, message: "{problem.message} (reading stopped here)" })
   }
 
@@ -38,10 +42,11 @@ pub fn read<E>(file: Source, handle: fn(Unit) fails E) -> Summary {
 
 fn read_document<E>(edit reader: Reader, edit summary: Summary, handle: fn(Unit) fails E) {
   claim keeps(old reader.problems, reader.problems), are_reported(reader.problems)
+  claim if succeeds { old reader.file.is_whole and Reader.finish returned _ }
 
   root = reader.read_root()
   if root.name != "tmx" {
-    fail error(root.offset, "expected <tmx>, but found <{root.name}>")
+    fail Stop(error(root.offset, "expected <tmx>, but found <{root.name}>"))
   }
 
   check_version(edit reader, root)

@@ -98,3 +98,42 @@ test "the root and the header are checked" {
     "2:8: unsupported: the characters that <ude> defines are neither checked nor replaced",
   ]
 }
+
+// A valid document that has every supported element. `[name]` marks a place inside each.
+const every_element = `<tmx version="1.4">[tmx]<header>[header]</header><body>[body]`
+  + `<tu>[tu]<note>[note]</note><prop>[prop]</prop><tuv xml:lang="en">[tuv]<seg>[seg]<hi>[hi]</hi>`
+  + `<bpt i="1">[bpt]</bpt><ept i="1">[ept]</ept><it pos="end">[it]</it><ph>[ph]</ph><ut>[ut]</ut>`
+  + `</seg></tuv></tu></body></tmx>`
+
+// `accepts` is what could be added there. It leaves out a second <header>, <body> or <seg>.
+table Element | sample: Str                                | accepts: Str {
+  tmx         | "<tmx/>"                                   | ""
+  header      | "<header/>"                                | "note prop"
+  body        | "<body/>"                                  | "tu"
+  tu          | `<tu><tuv xml:lang="fr"><seg/></tuv></tu>` | "note prop tuv"
+  tuv         | `<tuv xml:lang="fr"><seg/></tuv>`          | "note prop"
+  note        | "<note/>"                                  | "text"
+  prop        | "<prop/>"                                  | "text"
+  seg         | "<seg/>"                                   | "text bpt it ph ut hi"
+  hi          | "<hi/>"                                    | "text bpt it ph ut hi"
+  bpt         | `<bpt i="2"/><ept i="2"/>`                 | "text"
+  ept         | `<ept i="2"/>`                             | "text"
+  it          | `<it pos="begin"/>`                        | "text"
+  ph          | "<ph/>"                                    | "text"
+  ut          | "<ut/>"                                    | "text"
+  sub         | "<sub/>"                                   | ""
+  ude         | "<ude/>"                                   | ""
+  unknown     | "<b/>"                                     | ""
+  text        | "words"                                    | ""
+}
+
+test "a file passes exactly when each part is supported, and is where TMX allows it" {
+  for parent in Element.all.filter(each => every_element.contains("[{each.name}]")) {
+    for child in Element.all {
+      var document = every_element.replace("[{parent.name}]", child.sample)
+      for other in Element.all { document = document.replace("[{other.name}]", "") }
+      passes = problems.exit_code(read(source.decode(document.bytes), _ => {}).problems) == 0
+      expect (parent, child, passes) == (parent, child, parent.accepts.words().has(child.name))
+    }
+  }
+}

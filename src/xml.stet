@@ -1,9 +1,9 @@
 // Reads XML one tag or run of text at a time, and checks that it's well formed.
 //
 // A mistake in a character or a reference is noted in `problems`, and the text is kept as it was
-// written. A mistake in the markup fails with a Problem, since what follows could belong anywhere.
+// written. A mistake in the markup fails with a Stop, since what follows could belong anywhere.
 import scan
-import ./problems { Problem, error, keeps, unsupported, warning }
+import ./problems { Problem, Stop, are_warnings, error, keeps, unsupported, warning }
 import ./source { Source }
 import ./xml_chars { spaces }
 
@@ -16,7 +16,7 @@ pub type Content = element(Tag) | text(Text, offset: Size)
 
 pub type Reader {
   pub readonly problems: List<Problem> = [],
-  file: read Source,
+  pub readonly file: read Source,
   input: scan.Scanner,
   open_names: List<Str> = [],
   is_in_empty_tag: Bool = false,
@@ -39,9 +39,14 @@ pub fn Reader.into_problems(take self) -> List<Problem> { take @problems }
 
 // Reads up to the root element's start tag, and returns that.
 pub fn Reader.read_root(edit self) -> Tag {
+  claim if succeeds { old @file.is_whole }
+
   @read_prolog()
   @check_characters()
-  if @input.is_at_end() { fail error(@input.offset(), "the file has no root element") }
+  if @input.is_at_end() {
+    fail Stop(error(@input.offset(), "the file has no root element"))
+  }
+
   if not @input.rest.starts_with("<") { fail @expected("a root element") }
   @read_start_tag()
 }
@@ -71,6 +76,9 @@ pub fn Reader.next(edit self) -> Content? {
 
 // Reads past the end tag of the innermost open element.
 pub fn Reader.skip_element(edit self) {
+  // Nothing is left out of a file that could still pass.
+  proved require not are_warnings(@problems)
+
   var depth = 1
   while depth > 0 {
     match @next() {
@@ -89,6 +97,8 @@ pub fn Reader.reject(edit self, tag: Tag, parent: Str) {
 
 // Checks what follows the root element.
 pub fn Reader.finish(edit self) {
+  claim if succeeds { @input.is_at_end() }
+
   @skip_filler()
   if not @input.is_at_end() { fail @expected("nothing after the root element") }
 }
@@ -125,7 +135,7 @@ fn Reader.read_end_tag(edit self) {
   if not @input.eat("</") { fail @expected("</{open_name}>") }
   name = @read_name("a name after </")
   if name != open_name {
-    fail error(offset, "expected </{open_name}>, but found </{name}>")
+    fail Stop(error(offset, "expected </{open_name}>, but found </{name}>"))
   }
 
   @input.skip_while(spaces)
@@ -137,7 +147,10 @@ fn Reader.read_attributes(edit self) -> Map<Str, Text> {
   while not @input.eat_while(spaces).is_empty() and @is_at_name() {
     offset = @input.offset()
     name = @read_name("an attribute")
-    if attributes.has(name) { fail error(offset, "the attribute {name} is given twice") }
+    if attributes.has(name) {
+      fail Stop(error(offset, "the attribute {name} is given twice"))
+    }
+
     @input.skip_while(spaces)
     @read_exactly("=")
     @input.skip_while(spaces)
@@ -259,11 +272,14 @@ fn Reader.read_exactly(edit self, token: Str) {
 // Reads past `end`, and returns what came before it.
 fn Reader.read_until(edit self, end: Str, start: Size, construct: Str) -> Str {
   content = @input.eat_until_text(end)
-  if not @input.eat(end) { fail error(start, "this {construct} has no closing {end}") }
+  if not @input.eat(end) {
+    fail Stop(error(start, "this {construct} has no closing {end}"))
+  }
+
   content
 }
 
-fn Reader.expected(self, description: Str) -> Problem {
+fn Reader.expected(self, description: Str) -> Stop {
   ending = if @input.is_at_end() { ", but the file ends" } else { "" }
-  error(@input.offset(), "expected {description}{ending}")
+  Stop(error(@input.offset(), "expected {description}{ending}"))
 }

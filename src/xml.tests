@@ -5,8 +5,8 @@ fn outline(document: [u8]) -> List<Text> {
   {
     add_element(edit reader, reader.read_root(), edit tree)
     reader.finish()
-  } catch problem {
-    reader.problems.push(problem)
+  } catch stop {
+    reader.report(stop.problem)
   }
 
   [tree] + problems.describe(reader.problems, file.text)

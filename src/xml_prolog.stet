@@ -10,7 +10,7 @@ fn Reader.read_prolog(edit self) {
   }
 
   if not @file.is_whole {
-    fail error(@file.text.size, "the bytes here aren't valid {@file.encoding.title}")
+    fail Stop(error(@file.text.size, "the bytes here aren't valid {@file.encoding.title}"))
   }
 
   @skip_filler()
@@ -53,8 +53,8 @@ fn Reader.read_declaration(edit self) {
   }
 }
 
-fn unreadable_encoding(name: Str) -> Problem {
-  unsupported(0, "the encoding {name} can't be read; convert the file to UTF-8")
+fn unreadable_encoding(name: Str) -> Stop {
+  Stop(unsupported(0, "the encoding {name} can't be read; convert the file to UTF-8"))
 }
 
 // Only looks for the DOCTYPE's end. Nothing that it names is ever opened.
@@ -66,7 +66,7 @@ fn Reader.skip_doctype(edit self) {
   loop {
     if is_in_subset and (@skip_comment() or @skip_instruction()) { continue }
     offset = @input.offset()
-    match @input.next() else fail error(start, "this DOCTYPE has no closing >") {
+    match @input.next() else fail Stop(error(start, "this DOCTYPE has no closing >")) {
       '"' => _ = @read_until("\"", offset, "value")
       '\'' => _ = @read_until("'", offset, "value")
       '[' => is_in_subset = true
