@@ -5,6 +5,7 @@
 import scan
 import ./problems { Problem, Stop, are_warnings, error, keeps, unsupported, warning }
 import ./source { Source }
+import ./tree { Tree }
 import ./xml_chars { spaces }
 
 part xml_prolog
@@ -21,6 +22,7 @@ pub type Reader {
   open_names: List<Str> = [],
   is_in_empty_tag: Bool = false,
   has_doctype: Bool = false,
+  pub readonly seen: ProofOnly<Tree> = proof_only(Tree {}),
 }
   claim every method { keeps(old @problems, @problems) }
 
@@ -39,7 +41,7 @@ pub fn Reader.into_problems(take self) -> List<Problem> { take @problems }
 
 // Reads up to the root element's start tag, and returns that.
 pub fn Reader.read_root(edit self) -> Tag {
-  claim if succeeds { old @file.is_whole }
+  claim if succeeds { old @file.is_whole and @seen.is_at_start_of(result) }
 
   @read_prolog()
   @check_characters()
@@ -48,11 +50,21 @@ pub fn Reader.read_root(edit self) -> Tag {
   }
 
   if not @input.rest.starts_with("<") { fail @expected("a root element") }
-  @read_start_tag()
+  root = @read_start_tag()
+  @seen = proof_only(@seen.after(:element(root)))
+  root
 }
 
 // Returns the next part of the innermost open element, or none once it has read that one's end tag.
 pub fn Reader.next(edit self) -> Content? {
+  claim if succeeds { identical(@seen, (old @seen).after(result)) }
+
+  content = @read_content()
+  @seen = proof_only(@seen.after(content))
+  content
+}
+
+fn Reader.read_content(edit self) -> Content? {
   if @is_in_empty_tag {
     @is_in_empty_tag = false
     return none
@@ -78,9 +90,17 @@ pub fn Reader.next(edit self) -> Content? {
 pub fn Reader.skip_element(edit self) {
   // Nothing is left out of a file that could still pass.
   proved require not are_warnings(@problems)
+  proved require @seen.open is :inside(_, _)
+  claim if succeeds { @seen.has_closed(old @seen) }
 
   var depth = 1
   while depth > 0 {
+    invariant if depth > 0 {
+      @seen.open.is_below(old @seen.open, depth - 1)
+    } else {
+      @seen.has_closed(old @seen)
+    }
+
     match @next() {
       some(:element(_)) => depth += 1
       some(:text(_, _)) => {}
@@ -91,6 +111,9 @@ pub fn Reader.skip_element(edit self) {
 
 // Reports the element that was just opened as out of place, and skips it.
 pub fn Reader.reject(edit self, tag: Tag, parent: Str) {
+  proved require @seen.is_at_start_of(tag)
+  claim if succeeds { @seen.has_closed(old @seen) }
+
   @problems.push(error(tag.offset, "<{tag.name}> isn't allowed in <{parent}>"))
   @skip_element()
 }
