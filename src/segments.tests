@@ -29,6 +29,13 @@ test "each inline element has its role, and <hi> nests" {
   expect markers.find_partners(segment.markers) == [none, 5, 4, none, 2, 1, none, none]
 }
 
+test "a <hi> and an unknown element each end at their own end tag" {
+  (segment, found) = parse(`<hi x="1">a<b>c<hi>d</hi></b>e<ph><b>f</b></ph></hi>g`)
+  expect found.size == 2 and segment.text == "acdeg"
+  expect segment.markers.map(marker => "{marker.role.name} {marker.position}").join(", ")
+    == "opener 0, opener 2, closer 3, standalone 4, closer 4"
+}
+
 test "numbers are compared by their value" {
   (segment, found) = parse(`<bpt i="01" x=" 007 "/><ept i="1"/><ph x="00"/>`)
   expect found == []

@@ -1,0 +1,86 @@
+// What a TMX element means, in terms of its tree. This is what the claims about the readers are
+// measured against, so it shares no code with them, and isn't in the built program.
+import ./markers { Role }
+import ./tree { Element, Node }
+import ./xml { Tag }
+
+// A segment is a series of these.
+pub spec type Piece = text(List<u8>) | marker(Inline)
+
+pub spec data Inline {
+  role: Role,
+  offset: Int,
+  i: List<u8>? = none,
+  x: List<u8>? = none,
+  has_subflow: Bool = false,
+}
+
+pub spec fn pieces_in(parent: Element) -> [Piece] {
+  parent.children.flat_map(child => pieces_of(child))
+}
+
+// A native code is just a marker. Any other element's content is part of the passage.
+pub spec fn pieces_of(node: Node) -> [Piece] {
+  match node {
+    :text(text) => [Piece.text(text)]
+    :element(element) => if holds_native_code(element.tag) {
+      [Piece.marker(native_marker(element))]
+    } else {
+      opening(element.tag)
+        + element.children.flat_map(child => pieces_of(child))
+        + closing(element.tag)
+    }
+  }
+}
+
+pub spec fn holds_native_code(tag: Tag) -> Bool { tag.name is "bpt" | "ept" | "it" | "ph" | "ut" }
+
+spec fn native_marker(element: Element) -> Inline {
+  tag = element.tag
+  (offset, i, x) = (tag.offset, number_in(tag, "i"), number_in(tag, "x"))
+  has_subflow = element.children.any(child => is_named(child, "sub"))
+  match (tag.name, tag.attributes.get("pos")) {
+    ("bpt", _) => Inline { role: :opener, offset, i, x, has_subflow }
+    ("ept", _) => Inline { role: :closer, offset, i, has_subflow }
+    ("it", some("begin")) => Inline { role: :isolated_opener, offset, x, has_subflow }
+    ("it", some("end")) => Inline { role: :isolated_closer, offset, x, has_subflow }
+    else => Inline { role: :standalone, offset, x, has_subflow }
+  }
+}
+
+pub spec fn opening(tag: Tag) -> [Piece] {
+  if tag.name != "hi" { return [] }
+  [Piece.marker(Inline { role: :opener, offset: tag.offset, x: number_in(tag, "x") })]
+}
+
+pub spec fn closing(tag: Tag) -> [Piece] {
+  if tag.name != "hi" { return [] }
+  [Piece.marker(Inline { role: :closer, offset: tag.offset })]
+}
+
+// Digits stand for their value, and anything else that isn't blank stands for itself.
+pub spec fn number_in(tag: Tag, name: Str) -> List<u8>? {
+  opaque
+  value = (try tag.attributes.get(name)).bytes.trim()
+  if value.size == 0 { return none }
+  if value.all(byte => '0' <= byte <= '9') {
+    signed_decimal(value_of_digits(value, 10))
+  } else {
+    value
+  }
+}
+
+pub spec fn is_named(node: Node, name: Str) -> Bool {
+  node is :element(element) and element.tag.name == name
+}
+
+pub spec fn text_of(pieces: [Piece]) -> [u8] {
+  pieces.flat_map(piece => if piece is :text(text) { text } else { [] })
+}
+
+// Each marker, with the size of the text before it.
+pub spec fn markers_of(pieces: [Piece]) -> [(Inline, Int)] {
+  last = pieces.last() else return []
+  before = pieces[..pieces.size - 1]
+  markers_of(before) + if last is :marker(marker) { [(marker, text_of(before).size)] } else { [] }
+}
