@@ -84,3 +84,28 @@ pub spec fn markers_of(pieces: [Piece]) -> [(Inline, Int)] {
   before = pieces[..pieces.size - 1]
   markers_of(before) + if last is :marker(marker) { [(marker, text_of(before).size)] } else { [] }
 }
+
+pub spec fn elements_named(nodes: [Node], name: Str) -> [Element] {
+  last = nodes.last() else return []
+  before = elements_named(nodes[..nodes.size - 1], name)
+  if last is :element(element) and element.tag.name == name { before + [element] } else { before }
+}
+
+// The first <seg> of the first of these <tuv>s that has this language and any <seg>.
+pub spec fn seg_for(variants: [Element], language: [u8]) -> Element? {
+  last = variants.last() else return none
+  if seg_for(variants[..variants.size - 1], language) is some(seg) { return seg }
+  if language_in(last.tag) != some(language) { return none }
+  elements_named(last.children, "seg").first()
+}
+
+pub spec fn language_in(tuv: Tag) -> [u8]? {
+  opaque
+  tag = filled(tuv, "xml:lang") else try filled(tuv, "lang")
+  some(tag.trim().lower_ascii())
+}
+
+spec fn filled(tag: Tag, name: Str) -> Text? {
+  value = try tag.attributes.get(name)
+  if value.is_blank() { none } else { value }
+}

@@ -1,13 +1,36 @@
 // Reads the structure of a TMX document, and passes on its translation units one at a time.
 import ./markers { are_unpaired_reported }
+import ./meaning { elements_named, language_in, pieces_in, seg_for }
 import ./problems { Problem, Stop, are_warnings, error, keeps, unsupported, warning }
 import ./segments { Segment }
 import ./source { Source }
+import ./tree { Element, Node }
 import ./xml { Reader, Tag }
 import ./xml_chars
 
 // `number` counts every <tu> from 1. The keys of `passages` come from `language_key`.
 pub data Unit { number: Int, id: Text?, passages: Map<Text, Segment> }
+
+// The unit has this <tu>'s id and passages, and no others.
+pub spec fn Unit.is_read_from(self, tu: Element) -> Bool {
+  opaque
+  @id == tu.tag.attributes.get("tuid")
+    and are_read_from(@passages, elements_named(tu.children, "tuv"))
+}
+
+spec fn are_read_from(passages: Map<Text, Segment>, variants: [Element]) -> Bool {
+  every language: Text {
+    is_read_from(passages.get(language), seg_for(variants, language))
+  }
+}
+
+spec fn is_read_from(segment: Segment?, seg: Element?) -> Bool {
+  match (segment, seg) {
+    (some(found), some(element)) => found.pieces == pieces_in(element)
+    (none, none) => true
+    else => false
+  }
+}
 
 pub data Summary {
   unit_count: Int = 0,
@@ -53,6 +76,8 @@ fn read_document<E>(edit reader: Reader, edit summary: Summary, handle: fn(Unit)
 
   var parts = List<Str>()
   while next_child(edit reader, "tmx", ["header", "body"]) is some(tag) {
+    invariant reader.seen.open is :inside(_, _)
+
     parts.push(tag.name)
     if tag.name == "header" {
       read_header(edit reader, tag)
@@ -81,12 +106,18 @@ const header_attributes: List<Text> = [
 ]
 
 fn read_header(edit reader: Reader, header: Tag) {
+  proved require reader.seen.is_at_start_of(header)
+  claim keeps(old reader.problems, reader.problems)
+  claim if succeeds { reader.seen.has_closed(old reader.seen) }
+
   missing = header_attributes.filter(name => not header.attributes.has(name))
   if not missing.is_empty() {
     reader.report(warning(header.offset, "<header> should have {missing.join(", ")}"))
   }
 
   while next_child(edit reader, "header", ["note", "prop", "ude"]) is some(tag) {
+    invariant reader.seen.open.is_level_with(old reader.seen.open)
+
     if tag.name == "ude" {
       message = "the characters that <ude> defines are neither checked nor replaced"
       reader.report(unsupported(tag.offset, message))
@@ -98,9 +129,13 @@ fn read_header(edit reader: Reader, header: Tag) {
 }
 
 fn read_body<E>(edit reader: Reader, edit summary: Summary, handle: fn(Unit) fails E) {
+  proved require reader.seen.open is :inside(_, _) and reader.seen.children().size == 0
   claim keeps(old reader.problems, reader.problems), are_reported(reader.problems)
+  claim if succeeds { reader.seen.has_closed(old reader.seen) }
 
   while next_child(edit reader, "body", ["tu"]) is some(tag) {
+    invariant reader.seen.open.is_level_with(old reader.seen.open)
+
     unit = read_unit(edit reader, tag, summary.unit_count + 1)
     summary.unit_count += 1
     for language, _ in unit.passages { summary.units_by_language.increment(language) }
@@ -109,14 +144,25 @@ fn read_body<E>(edit reader: Reader, edit summary: Summary, handle: fn(Unit) fai
 }
 
 fn read_unit(edit reader: Reader, tu: Tag, number: Int) -> Unit {
+  proved require reader.seen.is_at_start_of(tu)
   claim keeps(old reader.problems, reader.problems), are_reported(reader.problems)
+  claim if succeeds {
+    reader.seen.has_closed(old reader.seen)
+      and reader.seen.closed is some(element)
+      and result.is_read_from(element)
+      and result.number == number
+  }
 
   first_problem = reader.problems.size
   var passages = Map<Text, Segment>(), has_variant = false
   while next_child(edit reader, "tu", ["note", "prop", "tuv"]) is some(tag) {
+    invariant reader.seen.open.is_level_with(old reader.seen.open)
+    invariant are_read_from(passages, elements_named(reader.seen.children(), "tuv"))
+
+    spec variants = elements_named(reader.seen.parent_children(), "tuv")
     if tag.name == "tuv" {
       has_variant = true
-      read_variant(edit reader, tag, edit passages)
+      read_variant(edit reader, tag, edit passages, proof_only(variants))
     } else {
       skip_annotation(edit reader, tag)
     }
@@ -127,12 +173,26 @@ fn read_unit(edit reader: Reader, tu: Tag, number: Int) -> Unit {
   Unit { number, id: tu.attributes.get("tuid"), passages }
 }
 
-fn read_variant(edit reader: Reader, tuv: Tag, edit passages: Map<Text, Segment>) {
+fn read_variant(
+  edit reader: Reader,
+  tuv: Tag,
+  edit passages: Map<Text, Segment>,
+  earlier: ProofOnly<List<Element>>,
+) {
+  proved require reader.seen.is_at_start_of(tuv), are_read_from(passages, earlier)
   claim keeps(old reader.problems, reader.problems), are_reported(reader.problems)
+  claim if succeeds {
+    reader.seen.has_closed(old reader.seen)
+      and reader.seen.closed is some(element)
+      and are_read_from(passages, earlier + [element])
+  }
 
   language = language_of(edit reader, tuv)
   var segment: Segment? = none
   while next_child(edit reader, "tuv", ["note", "prop", "seg"]) is some(tag) {
+    invariant reader.seen.open.is_level_with(old reader.seen.open)
+    invariant is_read_from(segment, elements_named(reader.seen.children(), "seg").first())
+
     if tag.name != "seg" {
       skip_annotation(edit reader, tag)
     } else if segment is none {
@@ -153,6 +213,12 @@ fn read_variant(edit reader: Reader, tuv: Tag, edit passages: Map<Text, Segment>
 }
 
 fn language_of(edit reader: Reader, tuv: Tag) -> Text? {
+  claim keeps(old reader.problems, reader.problems), identical(reader.seen, old reader.seen)
+  claim match result {
+    some(key) => language_in(tuv) == some(key.bytes)
+    none => language_in(tuv) is none
+  }
+
   if tuv.attributes.get("xml:lang") is some(tag) and not tag.is_blank() { return language_key(tag) }
   if tuv.attributes.get("lang") is some(tag) and not tag.is_blank() {
     reader.report(warning(tuv.offset, "lang is deprecated, and is read as xml:lang"))
@@ -165,7 +231,13 @@ fn language_of(edit reader: Reader, tuv: Tag) -> Text? {
 
 // A <note> or a <prop> holds only text.
 fn skip_annotation(edit reader: Reader, annotation: Tag) {
+  proved require reader.seen.is_at_start_of(annotation)
+  claim keeps(old reader.problems, reader.problems)
+  claim if succeeds { reader.seen.has_closed(old reader.seen) }
+
   while reader.next() is some(content) {
+    invariant reader.seen.open.is_level_with(old reader.seen.open)
+
     if content is :element(tag) { reader.reject(tag, annotation.name) }
   }
 }
@@ -173,7 +245,27 @@ fn skip_annotation(edit reader: Reader, annotation: Tag) {
 // Returns the next child that has one of these names, or none at the parent's end. Reports and
 // skips any other element, and any text.
 fn next_child(edit reader: Reader, parent: Str, names: [Str]) -> Tag? {
+  claim keeps(old reader.problems, reader.problems)
+  proved require reader.seen.open is :inside(_, _)
+
+  // It passes over no child that has one of the names.
+  claim if succeeds {
+    match result {
+      some(tag) => names.has(tag.name)
+        and reader.seen.is_at_start_of(tag)
+        and reader.seen.open is :inside(_, outer)
+        and outer.is_level_with(old reader.seen.open)
+        and has_no_more(reader.seen.parent_children(), (old reader.seen).children(), names)
+      none => reader.seen.has_closed(old reader.seen)
+        and reader.seen.closed is some(element)
+        and has_no_more(element.children, (old reader.seen).children(), names)
+    }
+  }
+
   loop {
+    invariant reader.seen.open.is_level_with(old reader.seen.open)
+    invariant has_no_more(reader.seen.children(), (old reader.seen).children(), names)
+
     match take (try reader.next()) {
       :element(tag) => {
         if names.has(tag.name) { return tag }
@@ -183,5 +275,11 @@ fn next_child(edit reader: Reader, parent: Str, names: [Str]) -> Tag? {
         reader.report(error(offset, "text isn't allowed in <{parent}>"))
       }
     }
+  }
+}
+
+spec fn has_no_more(children: [Node], earlier: [Node], names: [Str]) -> Bool {
+  every name in names {
+    identical(elements_named(children, name), elements_named(earlier, name))
   }
 }

@@ -51,6 +51,16 @@ test "a faulty unit keeps its number, and what can be read of it" {
   ]
 }
 
+test "a passage is the first <seg> of the first variant that has one, and is never inherited" {
+  units = [
+    "<tu><tuv xml:lang='en'/><tuv xml:lang=' ' lang=' EN '><seg>a</seg></tuv></tu>",
+    "<tu><tuv xml:lang='fr' lang='en'><seg>b</seg></tuv></tu>",
+    "<tu><tu>{variant("en", "c")}</tu>{variant("de", "d")}</tu>",
+  ]
+
+  expect outline(memory(units.join("")))[..3] == ["1 - en=a", "2 - fr=b", "3 - de=d"]
+}
+
 test "a variant inside a note isn't dropped in silence" {
   expect outline(memory("<tu><note>{variant("fr", "un")}</note>{variant("en", "one")}</tu>"))
     == ["1 - en=one", "2:11: error: unit 1: <tuv> isn't allowed in <note>"]
@@ -106,32 +116,32 @@ const every_element = `<tmx version="1.4">[tmx]<header>[header]</header><body>[b
   + `</seg></tuv></tu></body></tmx>`
 
 // `accepts` is what could be added there. It leaves out a second <header>, <body> or <seg>.
-table Element | sample: Str                                | accepts: Str {
-  tmx         | "<tmx/>"                                   | ""
-  header      | "<header/>"                                | "note prop"
-  body        | "<body/>"                                  | "tu"
-  tu          | `<tu><tuv xml:lang="fr"><seg/></tuv></tu>` | "note prop tuv"
-  tuv         | `<tuv xml:lang="fr"><seg/></tuv>`          | "note prop"
-  note        | "<note/>"                                  | "text"
-  prop        | "<prop/>"                                  | "text"
-  seg         | "<seg/>"                                   | "text bpt it ph ut hi"
-  hi          | "<hi/>"                                    | "text bpt it ph ut hi"
-  bpt         | `<bpt i="2"/><ept i="2"/>`                 | "text"
-  ept         | `<ept i="2"/>`                             | "text"
-  it          | `<it pos="begin"/>`                        | "text"
-  ph          | "<ph/>"                                    | "text"
-  ut          | "<ut/>"                                    | "text"
-  sub         | "<sub/>"                                   | ""
-  ude         | "<ude/>"                                   | ""
-  unknown     | "<b/>"                                     | ""
-  text        | "words"                                    | ""
+table Part | sample: Str                                | accepts: Str {
+  tmx      | "<tmx/>"                                   | ""
+  header   | "<header/>"                                | "note prop"
+  body     | "<body/>"                                  | "tu"
+  tu       | `<tu><tuv xml:lang="fr"><seg/></tuv></tu>` | "note prop tuv"
+  tuv      | `<tuv xml:lang="fr"><seg/></tuv>`          | "note prop"
+  note     | "<note/>"                                  | "text"
+  prop     | "<prop/>"                                  | "text"
+  seg      | "<seg/>"                                   | "text bpt it ph ut hi"
+  hi       | "<hi/>"                                    | "text bpt it ph ut hi"
+  bpt      | `<bpt i="2"/><ept i="2"/>`                 | "text"
+  ept      | `<ept i="2"/>`                             | "text"
+  it       | `<it pos="begin"/>`                        | "text"
+  ph       | "<ph/>"                                    | "text"
+  ut       | "<ut/>"                                    | "text"
+  sub      | "<sub/>"                                   | ""
+  ude      | "<ude/>"                                   | ""
+  unknown  | "<b/>"                                     | ""
+  text     | "words"                                    | ""
 }
 
 test "a file passes exactly when each part is supported, and is where TMX allows it" {
-  for parent in Element.all.filter(each => every_element.contains("[{each.name}]")) {
-    for child in Element.all {
+  for parent in Part.all.filter(each => every_element.contains("[{each.name}]")) {
+    for child in Part.all {
       var document = every_element.replace("[{parent.name}]", child.sample)
-      for other in Element.all { document = document.replace("[{other.name}]", "") }
+      for other in Part.all { document = document.replace("[{other.name}]", "") }
       passes = problems.exit_code(read(source.decode(document.bytes), _ => {}).problems) == 0
       expect (parent, child, passes) == (parent, child, parent.accepts.words().has(child.name))
     }

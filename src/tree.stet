@@ -33,6 +33,11 @@ pub spec fn Tree.children(self) -> [Node] {
   if @open is :inside(element, _) { element.children } else { [] }
 }
 
+// The same, of its parent.
+pub spec fn Tree.parent_children(self) -> [Node] {
+  if @open is :inside(_, :inside(parent, _)) { parent.children } else { [] }
+}
+
 // This start tag has just been read.
 pub spec fn Tree.is_at_start_of(self, tag: Tag) -> Bool {
   @open is :inside(element, _) and identical(element.tag, tag) and element.children.size == 0
