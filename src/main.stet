@@ -91,6 +91,20 @@ fn check(name: Str, file: Source) -> u8 {
 fn show(name: Str, file: Source, languages: Languages, style: Layout) -> u8 {
   claim if succeeds { is_checked(name, file, result) }
 
+  // After the titles, it prints the row of each unit that's read, once, and nothing else.
+  claim before Stdout.write(data) {
+    Stdout.write.calls.size == tmx.read_unit.calls.size
+      and if tmx.read_unit never called {
+        data == style.titles(languages)
+      } else {
+        last tmx.read_unit returned unit and data == style.lines(layout.row_of(unit, languages))
+      }
+  }
+
+  claim if succeeds {
+    after tmx.read_unit returned _ { Stdout.write called }
+  }
+
   var summary = tmx.Summary {}
   io.with_stdout(add => {
     add(style.titles(languages))

@@ -51,6 +51,9 @@ spec fn are_reported(found: [Problem]) -> Bool {
 pub fn read<E>(file: Source, handle: fn(Unit) fails E) -> Summary {
   claim if succeeds { are_reported(result.problems) }
 
+  // The units are numbered in order, from 1.
+  claim before read_unit(_, _, number) { number == read_unit.calls.size + 1 }
+
   // A file only passes if all of it was decoded and read.
   claim if succeeds and are_warnings(result.problems) { file.is_whole and Reader.finish returned _ }
 
@@ -128,13 +131,33 @@ fn read_header(edit reader: Reader, header: Tag) {
   }
 }
 
+spec fn are_read(tus: [Element], count_before: Int, count_after: Int) -> Bool {
+  read_unit.calls.size == tus.size
+    and count_after == count_before + tus.size
+    and every read_unit returned unit {
+      count_before < unit.number <= count_after
+        and unit.is_read_from(tus[unit.number - count_before - 1])
+    }
+}
+
 fn read_body<E>(edit reader: Reader, edit summary: Summary, handle: fn(Unit) fails E) {
   proved require reader.seen.open is :inside(_, _) and reader.seen.children().size == 0
   claim keeps(old reader.problems, reader.problems), are_reported(reader.problems)
   claim if succeeds { reader.seen.has_closed(old reader.seen) }
 
+  // Each <tu> of the body is read once and in order, and its number is its place.
+  claim if succeeds {
+    reader.seen.closed is some(body)
+      and are_read(elements_named(body.children, "tu"), old summary.unit_count, summary.unit_count)
+  }
+
   while next_child(edit reader, "body", ["tu"]) is some(tag) {
     invariant reader.seen.open.is_level_with(old reader.seen.open)
+    invariant are_read(
+      elements_named(reader.seen.children(), "tu"),
+      old summary.unit_count,
+      summary.unit_count,
+    )
 
     unit = read_unit(edit reader, tag, summary.unit_count + 1)
     summary.unit_count += 1
