@@ -3,6 +3,7 @@ import unicode
 import ./labels { Side }
 import ./notation { escape, missing }
 import ./problems
+import ./reading { plain, reads_as }
 import ./safety { is_inert, is_safe }
 import ./tmx { Summary, Unit }
 import ./wrapping { wrap }
@@ -36,6 +37,11 @@ spec fn shows(cell: Text?, unit: Unit, language: Str, side: Side) -> Bool {
 // A row is made from one unit alone, so a gap in one can't move the passages of another.
 pub fn row_of(unit: Unit, languages: Languages) -> Row {
   claim result.number == unit.number
+  claim match unit.id {
+    some(id) => result.id is some(printed) and reads_as(printed, plain(id))
+    none => result.id is none
+  }
+
   claim shows(result.left, unit, languages.left, :left)
   claim shows(result.right, unit, languages.right, :right)
 
@@ -64,6 +70,9 @@ pub fn Layout.titles(self, languages: Languages) -> Text {
 
 pub fn Layout.lines(self, row: Row) -> Text {
   claim is_safe(result)
+  claim if self == :tab_separated {
+    result == "{row.number}\t{row.id else ""}\t{row.left else missing}\t{row.right else missing}\n"
+  }
 
   prove is_safe(""), is_safe(missing), is_safe(signed_decimal(row.number))
   match self {
@@ -104,7 +113,8 @@ fn cell_lines(passage: Text?, width: Width) -> List<Text> {
     every line in result { is_safe(line) }
   }
 
-  wrap(passage else return [missing], column_width(width) - 2).map(line => "\"{line}\"")
+  text = passage else return wrap(missing, column_width(width)).map(line => copy line)
+  wrap(text, column_width(width) - 2).map(line => "\"{line}\"")
 }
 
 fn join_cells(left: Str, right: Str, width: Width) -> Text {
