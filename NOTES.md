@@ -7,6 +7,8 @@
   printed, and the second gets a warning.
 - **Where checking ends and DTD validation begins.** The nesting of elements is checked, and so are
   the attributes that passages depend on. Gaps in the header's attributes are only warnings.
+  A DOCTYPE's own form is checked. Declarations between its `[` and `]` aren't, and they could change
+  what the file means, so they count as unsupported.
 
 ## Rules that must always hold
 1. Markers that correspond have the same label in both languages, in whatever order they come, and
@@ -32,7 +34,7 @@
 - An entity or a character reference that can't be resolved stays in the text as it was written.
 - The old `lang` attribute stands in for `xml:lang`, with a warning.
 - If the declaration says UTF-16 and the bytes are UTF-8, or the reverse, the bytes decide, with a
-  warning.
+  warning. So they do if it says ASCII and they aren't.
 - CR LF and CR in the file become LF, as XML requires. `&#13;` stays a CR.
 - Without `--width`, lines are as wide as the terminal, or 100 columns if there's none or it has
   fewer than 20.

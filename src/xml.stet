@@ -185,9 +185,15 @@ fn Reader.read_attributes(edit self) -> Map<Str, Text> {
 
 const value_stops = ascii_set("\"'<&\t\n")
 
-fn Reader.read_value(edit self) -> Text {
+// Returns the quote that will end the value.
+fn Reader.read_quote(edit self) -> Str {
   quote = if @input.rest.starts_with("'") { "'" } else { "\"" }
   if not @input.eat(quote) { fail @expected("a value in quotes") }
+  quote
+}
+
+fn Reader.read_value(edit self) -> Text {
+  quote = @read_quote()
   var value = ""
   loop {
     value.add(@input.eat_until_one_of(value_stops))

@@ -86,6 +86,8 @@ test "a declaration is checked" {
   expect problems_in("<?xml version='1.1'?><a/>") == "1:1: unsupported: XML 1.1 is read as XML 1.0"
   expect problems_in("<?xml version='1.0' encoding='UTF-16'?><a/>")
     == "1:1: warning: the file says that it's UTF-16, but it's UTF-8"
+  expect problems_in("<?xml version='1.0' encoding='US-ASCII'?><a>é</a>")
+    == "1:1: warning: the file says that it's US-ASCII, but it's UTF-8"
 }
 
 test "a misspelled declaration doesn't pass" {
@@ -94,6 +96,8 @@ test "a misspelled declaration doesn't pass" {
     == "1:1: error: an XML declaration only has version, encoding, standalone, in that order"
   expect problems_in("<?xml version='1.0' standalone='true'?><a/>")
     == "1:1: error: standalone has to be yes or no"
+  expect problems_in("<?xml version='1&#46;0'?><a/>")
+    == "1:1: error: an XML declaration can't contain a reference"
 }
 
 test "text in the wrong encoding is never guessed at" {
@@ -111,7 +115,30 @@ test "a DOCTYPE is skipped, and its entities aren't expanded" {
   expect outline("<!DOCTYPE a [<!-- ]> ' --><?p ]>?><!ENTITY e ']>'>] >\n<a>&e;</a>") == [
     "a(&e;)",
     skipped,
+    "1:35: unsupported: the declarations in a DOCTYPE are neither checked nor applied",
     "2:4: unsupported: entities from a DTD aren't expanded, so &e; is kept as written",
   ]
   expect problems_in("<!DOCTYPE a [<a/>") == "1:1: error: this DOCTYPE has no closing >"
+}
+
+fn exit_code_with(doctype: Str) -> Int {
+  file = source.decode("<!DOCTYPE{doctype}><a/>".bytes)
+  var reader = Reader(file)
+  _ = reader.read_root() catch stop { return problems.exit_code([stop.problem]) }
+  problems.exit_code(reader.problems)
+}
+
+test exit_code_with {
+  " a"                                 => 0
+  ` a PUBLIC "-//LISA//EN" 'a&b.dtd' ` => 0
+  " a SYSTEM 'a.dtd'[ <!-- ] --> ] "   => 0
+  ` a [<!ATTLIST ph x CDATA "1">]`     => 3
+  " a [ junk ]"                        => 3
+  " "                                  => 1
+  " a junk"                            => 1
+  " a ]]"                              => 1
+  " a SYSTEM"                          => 1
+  " a SYSTEM'a.dtd'"                   => 1
+  " a PUBLIC 'id'"                     => 1
+  " a PUBLIC '<' 'a.dtd'"              => 1
 }

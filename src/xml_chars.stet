@@ -20,6 +20,10 @@ pub fn can_continue_name(char: Char) -> Bool {
     or Int(char) is 0xb7 | 0x300..=0x36f | 0x203f | 0x2040
 }
 
+pub fn can_be_in_public_id(byte: u8) -> Bool {
+  byte.is_letter() or byte.is_digit() or " \n\r-'()+,./:=?;!*#@$_%".bytes.has(byte)
+}
+
 // Returns the character that `&name;` stands for, if XML itself defines one.
 pub fn resolve(name: Str) -> Char? {
   match name {

@@ -24,6 +24,10 @@ fn Reader.read_declaration(edit self) {
   @read_exactly("<?xml")
   attributes = @read_attributes()
   @read_exactly("?>")
+  if @input.text_since(0).has('&') {
+    @problems.push(error(0, "an XML declaration can't contain a reference"))
+  }
+
   if attributes.keys().map(key => copy key)
       != declaration_fields.filter(field => attributes.has(field)) {
     message = "an XML declaration only has {declaration_fields.join(", ")}, in that order"
@@ -48,7 +52,8 @@ fn Reader.read_declaration(edit self) {
   }
 
   // Converting a file often leaves its old declaration behind, so the bytes decide.
-  if declared != @file.encoding {
+  is_beyond_ascii = name.lower_ascii().ends_with("ascii") and not @file.text.bytes.is_ascii()
+  if declared != @file.encoding or is_beyond_ascii {
     @problems.push(warning(0, "the file says that it's {name}, but it's {@file.encoding.title}"))
   }
 }
@@ -57,25 +62,61 @@ fn unreadable_encoding(name: Str) -> Stop {
   Stop(unsupported(0, "the encoding {name} can't be read; convert the file to UTF-8"))
 }
 
-// Only looks for the DOCTYPE's end. Nothing that it names is ever opened.
+// Only checks the DOCTYPE's form. Nothing that it names is ever opened.
 fn Reader.skip_doctype(edit self) {
   start = @input.offset()
   @read_exactly("<!DOCTYPE")
   @read_spaces()
-  var is_in_subset = false
-  loop {
-    if is_in_subset and (@skip_comment() or @skip_instruction()) { continue }
-    offset = @input.offset()
-    match @input.next() else fail Stop(error(start, "this DOCTYPE has no closing >")) {
-      '"' => _ = @read_until("\"", offset, "value")
-      '\'' => _ = @read_until("'", offset, "value")
-      '[' => is_in_subset = true
-      ']' => is_in_subset = false
-      '>' if not is_in_subset => break
-      else => {}
-    }
-  }
+  _ = @read_name("the root element's name")
+  @input.skip_while(spaces)
+  @skip_external_id()
+  @input.skip_while(spaces)
+  if @input.eat("[") { @skip_subset(start) }
+  @input.skip_while(spaces)
+  @read_exactly(">")
 
   @has_doctype = true
   @problems.push(warning(start, "DTD validation is unsupported, so the DOCTYPE is ignored"))
+}
+
+fn Reader.skip_external_id(edit self) {
+  if @input.eat("PUBLIC") {
+    @read_spaces()
+    offset = @input.offset()
+    if not @read_literal().bytes.all(xml_chars.can_be_in_public_id) {
+      @problems.push(error(offset, "this public identifier has a character that it can't have"))
+    }
+  } else if not @input.eat("SYSTEM") {
+    return
+  }
+
+  @read_spaces()
+  _ = @read_literal()
+}
+
+// Skips from after the DOCTYPE's [ to past its ]. A declaration there may be broken, or may give a
+// marker a default x, so a file that has one can't pass.
+fn Reader.skip_subset(edit self, doctype_start: Size) {
+  @skip_filler()
+  if @input.eat("]") { return }
+  first = @input.offset()
+  while not @input.eat("]") {
+    if @input.peek() is some('"' | '\'') {
+      _ = @read_literal()
+    } else if @input.next() is none {
+      fail Stop(error(doctype_start, "this DOCTYPE has no closing >"))
+    }
+
+    @skip_filler()
+  }
+
+  @problems.push(
+    unsupported(first, "the declarations in a DOCTYPE are neither checked nor applied")
+  )
+}
+
+// Reads a value in quotes, in which & means nothing.
+fn Reader.read_literal(edit self) -> Str {
+  start = @input.offset()
+  @read_until(@read_quote(), start, "value")
 }
