@@ -1,0 +1,86 @@
+#!/usr/bin/env python3
+"""Damages a memory in many small ways, and compares the built program, $PROGRAM, with expat.
+
+Reading XML is the part that no proof covers. A file that expat rejects must never pass, and one
+that passes has to show the text that expat reads.
+"""
+import os
+import random
+import re
+import subprocess
+import sys
+from xml.etree import ElementTree
+
+LANGUAGE = '{http://www.w3.org/XML/1998/namespace}lang'
+MEMORY = '''<?xml version="1.0" encoding="UTF-8" standalone="no"?>
+<!-- a comment --><?target data?>
+<!DOCTYPE tmx PUBLIC "-//LISA//EN" 'tmx14.dtd' [ <!-- c --> ]>
+<tmx version="1.4"><header/><body>
+<tu tuid='a &amp; b'><note>n</note>
+<tuv xml:lang="en"><seg> é <bpt i="1" x="1">&lt;b></bpt>&#233;<ept i="1"/>&#x1F600; ]</seg></tuv>
+<tuv xml:lang="fr"><seg>a<![CDATA[ <&> ]]><!-- c -->\r\n<hi x="1">日<?p q?>&quot;</hi><ph/></seg></tuv>
+</tu>
+</body></tmx>
+'''.encode()
+
+# U+FEFF isn't here, since XML's fifth edition allows it in a name and expat follows the fourth.
+INSERTIONS = [each.encode() for each in [
+    '<', '>', '&', ';', '"', "'", '=', '/', '!', '?', '-', '--', '[', ']', ']]>', '#', 'x', '0', ' ',
+    '\t', '\r', '\n', '\0', '\x0c', '\x1b', '\x85', '\ufffe', '⟦', '<!--', '-->', '<![CDATA[',
+    '<?', '?>', '</seg>', '<hi>', '</hi>', '&#0;', '&#13;', '&nbsp;', '<?xml version="1.0"?>',
+]] + [b'\xff', b'\xc3', b'\xc0\x80', b'\xed\xa0\x80']
+
+
+def damage(rng):
+    document = MEMORY
+    for _ in range(rng.choice([1, 1, 2])):
+        at = rng.randrange(len(document) + 1)
+        insertion = rng.choice(INSERTIONS) if rng.random() < 0.7 else b''
+        document = document[:at] + insertion + document[at + rng.choice([0, 0, 1, 2, 5]):]
+    return document
+
+
+def text_of(element):
+    """The text of a <seg> or a <hi>, without its native codes."""
+    return (element.text or '') + ''.join(
+        (text_of(child) if child.tag == 'hi' else '') + (child.tail or '') for child in element)
+
+
+def expected_rows(root):
+    for unit in root.iter('tu'):
+        texts = {}
+        for tuv in unit.iter('tuv'):
+            language = tuv.get(LANGUAGE) or tuv.get('lang')
+            texts.setdefault(language.strip().lower(), text_of(tuv.find('seg')))
+        yield [texts.get('en'), texts.get('fr')]
+
+
+def plain_text(printed):
+    """Removes the markers, and undoes the escapes."""
+    if printed == '⟦missing⟧':
+        return None
+    return re.sub('⟦(.*?)⟧', lambda m: m[1].encode().decode('unicode_escape') * (m[1][0] == '\\'),
+                  printed)
+
+
+def passes(document):
+    result = subprocess.run([os.environ['PROGRAM'], 'show', '-', 'en', 'fr', '--tsv'],
+                            input=document, capture_output=True, timeout=60)
+    assert result.returncode in (0, 1, 2, 3), (document, result.stderr)
+    if result.returncode != 0:
+        return False
+    try:
+        # The program takes this spelling of UTF-8 on purpose, and expat doesn't know it.
+        root = ElementTree.fromstring(document.replace(b'"UTF8"', b'"UTF-8"'))
+    except (ElementTree.ParseError, LookupError) as error:
+        sys.exit(f'{document} passed, but expat says: {error}')
+    rows = [line.split('\t')[2:] for line in result.stdout.decode().split('\n')[1:-1]]
+    assert [[plain_text(cell) for cell in row] for row in rows] == list(expected_rows(root)), document
+    return True
+
+
+assert passes(MEMORY)
+count = int(sys.argv[1]) if len(sys.argv) > 1 else 3_000
+rng = random.Random(1)
+passed_count = sum(passes(damage(rng)) for _ in range(count))
+assert passed_count > count / 10, 'too few files passed for their text to be compared'
