@@ -102,23 +102,9 @@ pub fn Label.printed(self) -> Text {
 pub proof fn labels_print_differently(a: Label, b: Label) {
   claim (spelling(a) == spelling(b)) == (a == b)
 
-  if a is :linked(x) {
-    url.decode_inverts_encode(x, false)
-    url_coded_plain(x)
-  }
-
-  if b is :linked(x) {
-    url.decode_inverts_encode(x, false)
-    url_coded_plain(x)
-  }
-
-  if a is :unlinked(_, m) and b is :unlinked(_, n) {
-    distinct_ints_print_differently(m, n)
-    prove spelling(a)[2..] == signed_decimal(m), spelling(b)[2..] == signed_decimal(n)
-  }
-
-  prove if a is :unlinked(_, _) { spelling(a)[1] == '#' }
-  prove if b is :unlinked(_, _) { spelling(b)[1] == '#' }
+  // An encoded x can be decoded again.
+  if a is :linked(x) { url.decode_inverts_encode(x, false) }
+  if b is :linked(x) { url.decode_inverts_encode(x, false) }
 }
 
 // A label has no slash, backslash, space or bracket, so it can't imitate the rest of a marker.
@@ -126,12 +112,5 @@ pub proof fn labels_are_plain(label: Label) {
   claim spelling(label).size > 0
   claim every byte in spelling(label) { '!' <= byte <= '~' and byte is not '/' | '\\' }
 
-  if label is :linked(x) {
-    url_coded_plain(x)
-    url.decode_inverts_encode(x, false)
-  }
-
-  if label is :unlinked(_, number) {
-    prove every byte in signed_decimal(number) { byte is '-' | '0'..='9' }
-  }
+  if label is :linked(x) { url_coded_plain(x) }
 }

@@ -85,7 +85,6 @@ pub fn Layout.lines(self, row: Row) -> Text {
 fn tab_separated(number: Str, id: Str, left: Str, right: Str) -> Text {
   claim if is_safe(number) and is_safe(id) and is_safe(left) and is_safe(right) { is_safe(result) }
 
-  prove is_safe("\t"), is_safe("\n")
   "{number}\t{id}\t{left}\t{right}\n"
 }
 
@@ -97,8 +96,6 @@ fn columns(row: Row, width: Width) -> Text {
   left = cell_lines(row.left, width)
   right = cell_lines(row.right, width)
   for at in 0..max(left.size, right.size) {
-    invariant is_safe(text)
-
     text.add(join_cells(left.get(at) else "", right.get(at) else "", width))
   }
 
@@ -125,10 +122,7 @@ fn join_cells(left: Str, right: Str, width: Width) -> Text {
 }
 
 fn padded(text: Str, width: Int, fill: Char) -> Text {
-  claim if is_safe(text) and fill is ' ' | '─' { is_safe(result) } by {
-    unfold is_safe(text)
-    unfold is_safe(result)
-  }
+  claim if is_safe(text) and fill is ' ' | '─' { is_safe(result) }
 
   unicode.pad_end(text, width, fill)
 }

@@ -58,6 +58,7 @@ pub fn find_partners(markers: [Marker]) -> List<Size?> {
       latest.get(markers[done].pair) is some(last) and last >= done
     }
 
+    // Each pair that has closed has been found.
     invariant every a in 0..at {
       every b in 0..at {
         if is_pair(markers, a, b) { partners[a] == b and partners[b] == a }

@@ -113,6 +113,8 @@ pub proof fn markers_print_differently(
   marker_is_a_note(a, a_label, is_a_unpaired)
   marker_is_a_note(b, b_label, is_b_unpaired)
   utf8_back(a_form, b_form)
+
+  // Each form can be taken apart in only one way.
   form_reads_back(a, a_label, is_a_unpaired)
   form_reads_back(b, b_label, is_b_unpaired)
   labels.labels_print_differently(a_label, b_label)
@@ -143,7 +145,6 @@ fn Printed.add(edit self, piece: Str, items: ProofOnly<List<Item>>) {
   claim @items == old @items + items
 
   proof reading.reads_join(@text, @items, piece, items)
-  proof safety.inert_join(@text, piece)
   @text.add(piece)
   @items = proof_only(@items + items)
 }
@@ -151,11 +152,7 @@ fn Printed.add(edit self, piece: Str, items: ProofOnly<List<Item>>) {
 fn Printed.add_text(edit self, text: Str) {
   claim @items == old @items + plain(text)
 
-  for char in text.chars {
-    invariant @items + plain(_rest) == old @items + plain(text)
-
-    @add_char(char)
-  }
+  for char in text.chars { @add_char(char) }
 }
 
 fn Printed.add_char(edit self, char: Char) {
@@ -223,8 +220,6 @@ fn hex_digits(char: Char) -> Text {
 
   lower = Int(char).hex(4)
   upper = lower.upper_ascii()
-  prove every digit in lower { digit is '0'..='9' | 'a'..='f' }
-  prove value_of_digits(lower, 16) == Int(char)
   prove every size in 0..=lower.size {
     value_of_digits(upper[..size], 16) == value_of_digits(lower[..size], 16)
   }

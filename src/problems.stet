@@ -72,7 +72,6 @@ pub fn describe(problems: [Problem], text: Str) -> List<Text> {
 
     place.advance(text, problem.offset)
     lines.push("{place.line}:{place.column}: {problem.severity.name}: {problem.message}")
-    prove lines[at] == description(problem, text) by { unfold description(problem, text) }
   }
 
   lines
@@ -93,9 +92,7 @@ fn Place.advance(edit self, text: Str, offset: Size) {
   skipped = text[@offset..offset]
   spec var passed = utf8_chars(text[..@offset])
   prove passed + utf8_chars(skipped) == utf8_chars(text[..offset]) by {
-    utf8_chars_cut(text, @offset)
     utf8_chars_join(text[..@offset], skipped)
-    prove text[..@offset] + skipped == text[..offset]
   }
 
   for char in skipped.chars {

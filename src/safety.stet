@@ -26,10 +26,7 @@ pub proof fn inert_is_safe(text: [u8]) {
 
 pub proof fn safe_join(a: [u8], b: [u8]) {
   about is_safe(a + b)
-  claim if is_safe(a) and is_safe(b) { is_safe(a + b) } by {
-    utf8_join(a, b)
-    utf8_chars_join(a, b)
-  }
+  claim if is_safe(a) and is_safe(b) { is_safe(a + b) }
 }
 
 pub proof fn safe_cut(text: [u8], at: Int) {
@@ -42,9 +39,6 @@ pub proof fn safe_cut(text: [u8], at: Int) {
 pub proof fn inert_join(a: [u8], b: [u8]) {
   require is_inert(a), is_inert(b)
   claim is_inert(a + b)
-
-  utf8_join(a, b)
-  utf8_chars_join(a, b)
 }
 
 pub proof fn ascii_chars(text: [u8]) {
@@ -52,22 +46,18 @@ pub proof fn ascii_chars(text: [u8]) {
   claim is_utf8(text)
   claim utf8_chars(text) == text.map(byte => Int(byte))
 
-  utf8_ascii(text)
   if text.size > 0 { ascii_chars(text[1..]) }
 }
 
 pub proof fn ascii_is_inert(text: [u8]) {
   require every byte in text { ' ' <= byte <= '~' }
   claim is_inert(text)
-
-  ascii_chars(text)
 }
 
 pub proof fn numbers_are_safe(number: Int) {
   about is_safe(signed_decimal(number))
   claim is_safe(signed_decimal(number))
 
-  prove every byte in signed_decimal(number) { byte is '-' | '0'..='9' }
   ascii_is_inert(signed_decimal(number))
 }
 
@@ -75,6 +65,5 @@ pub proof fn counts_are_safe(number: Int) {
   about is_safe(decimal_with_commas(number))
   claim is_safe(decimal_with_commas(number))
 
-  prove every byte in decimal_with_commas(number) { byte is '-' | ',' | '0'..='9' }
   ascii_is_inert(decimal_with_commas(number))
 }

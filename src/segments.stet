@@ -60,6 +60,7 @@ pub fn read_segment(edit reader: xml.Reader) -> Segment {
 
   var segment = Segment {}, wrappers = List<Wrapper>()
   loop {
+    // The wrappers follow the open elements, so the loop ends at the end tag of this <seg>.
     invariant is_inside(reader.seen.open, wrappers, old reader.seen.open)
     invariant segment.pieces == pieces_so_far(reader.seen.open, wrappers.size)
 
@@ -162,8 +163,6 @@ fn read_number(edit reader: xml.Reader, tag: Tag, name: Str) -> Number? {
   claim match result {
     some(number) => number_in(tag, name) == some(number.bytes)
     none => number_in(tag, name) is none
-  } by {
-    unfold number_in(tag, name)
   }
 
   value = (try tag.attributes.get(name)).trim()

@@ -9,9 +9,7 @@ proof fn append_char(printed: [u8], done: [Item], code: Int) {
     is_inert(printed + utf8_of(code))
 
   utf8_one(code)
-  reading.reads_char(utf8_of(code), code)
   reading.reads_join(printed, done, utf8_of(code), [Item.char(code)])
-  safety.inert_join(printed, utf8_of(code))
 }
 
 proof fn marker_is_a_note(role: Role, label: Label, is_unpaired: Bool) {
@@ -51,14 +49,9 @@ proof fn text_until(segment: Segment, marker_labels: [Label], count: Int, size: 
   reading.plain_is_text(run)
   if count > 0 {
     text_until(segment, marker_labels, count - 1, start)
-    utf8_chars_cut(segment.text, size)
     utf8_chars_cut(text, start)
-    prove text[..start] == segment.text.bytes[..start], text[start..] == run
-    spec before = items_until(segment, marker_labels, count - 1, start)
     spec notes = marker_items(segment, marker_labels, count - 1)
     prove text_in(notes) == []
-    reading.text_join(before, notes)
-    reading.text_join(before + notes, plain(run))
   }
 }
 
@@ -90,9 +83,7 @@ spec fn read_form(form: [u8]) -> (Role, [u8], Bool) {
 proof fn form_reads_back(role: Role, label: Label, is_unpaired: Bool) {
   spec form = marker_form(role, spelling(label), is_unpaired)
   claim form.size > 0
-      and read_form(form) == (role, spelling(label), is_unpaired and role is :opener | :closer) by {
-    cases role, is_unpaired
-  }
+    and read_form(form) == (role, spelling(label), is_unpaired and role is :opener | :closer)
 
   labels.labels_are_plain(label)
 }

@@ -36,8 +36,6 @@ proof fn close_wrapper(open: Open, wrappers: [Wrapper], seg: Open) {
     and is_inside(parent.adding(:element(element)), outer, seg)
     and pieces_so_far(parent.adding(:element(element)), outer.size)
       == pieces_so_far(open, wrappers.size) + meaning.closing(element.tag)
-
-  if open is :inside(element, parent) { add_node(parent, outer, seg, :element(element)) }
 }
 
 proof fn zeros_add_nothing(digits: [u8], significant: [u8]) {
