@@ -92,13 +92,13 @@ fn show(name: Str, file: Source, languages: Languages, style: Layout) -> u8 {
   claim if succeeds { is_checked(name, file, result) }
 
   // After the titles, it prints the row of each unit that's read, once, and nothing else.
+  claim before Stdout.write(_) { Stdout.write.calls.size == tmx.read_unit.calls.size }
   claim before Stdout.write(data) {
-    Stdout.write.calls.size == tmx.read_unit.calls.size
-      and if tmx.read_unit never called {
-        data == style.titles(languages)
-      } else {
-        last tmx.read_unit returned unit and data == style.lines(layout.row_of(unit, languages))
-      }
+    if tmx.read_unit never called {
+      data == style.titles(languages)
+    } else {
+      last tmx.read_unit returned unit and data == style.lines(layout.row_of(unit, languages))
+    }
   }
 
   claim if succeeds {
