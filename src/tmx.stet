@@ -51,6 +51,15 @@ spec fn are_reported(found: [Problem]) -> Bool {
 pub fn read<E>(file: Source, handle: fn(Unit) fails E) -> Summary {
   claim if succeeds { are_reported(result.problems) }
 
+  // Every problem that the reader noted is in the summary.
+  claim if succeeds {
+    every read_document(noted) returned _ { keeps(noted.problems, result.problems) }
+  }
+
+  claim if succeeds {
+    every read_document(noted) failed _ { keeps(noted.problems, result.problems) }
+  }
+
   // The units are numbered in order, from 1.
   claim before read_unit(_, _, number) { number == read_unit.calls.size + 1 }
 
