@@ -29,6 +29,8 @@
 - An `ept` closes the latest `bpt` with its `i`, unless that's closed already. Using an `i` for two
   `bpt`s in a segment is an error, and using an `x` twice is a warning.
 - An `x` that only one language has isn't a problem, since a translation may drop formatting.
+- Markers aren't paired in a part that's skipped, such as a second `seg` or a `sub`, or in a segment
+  that broken XML cuts short. That part's own problem is reported instead.
 - An unknown element is an error. In a segment its text is kept, and elsewhere it's skipped whole.
   Unknown attributes are ignored.
 - An entity or a character reference that can't be resolved stays in the text as it was written.
@@ -37,4 +39,4 @@
   warning. So they do if it says ASCII and they aren't.
 - CR LF and CR in the file become LF, as XML requires. `&#13;` stays a CR.
 - Without `--width`, lines are as wide as the terminal, or 100 columns if there's none or it has
-  fewer than 20.
+  fewer than 20. A marker that's wider than its column is split, as `⟦missing⟧` is at 20.
