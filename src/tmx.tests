@@ -147,3 +147,19 @@ test "a file passes exactly when each part is supported, and is where TMX allows
     }
   }
 }
+
+test "the zeros that fill an unfinished download are one mistake" {
+  expect outline(memory("").trim_suffix("</body></tmx>") + "\u{0}".repeat(3)) == [
+    "2:1: error: text isn't allowed in <body>",
+    "2:1: error: XML doesn't allow the character U+0000, or the 2 after it",
+    "2:4: error: expected </body>, but the file ends (reading stopped here)",
+  ]
+}
+
+test "characters aren't checked past the place where reading stopped" {
+  // This is how UTF-16 looks if it has no byte-order mark and starts with a blank line.
+  expect outline("\n\u{0}<\u{0}t\u{0}m\u{0}x\u{0}") == [
+    "2:1: error: XML doesn't allow the character U+0000",
+    "2:1: error: expected a root element (reading stopped here)",
+  ]
+}
