@@ -163,3 +163,21 @@ test "characters aren't checked past the place where reading stopped" {
     "2:1: error: expected a root element (reading stopped here)",
   ]
 }
+
+// What a crash, a bad disk or a wrong conversion leaves in a file.
+table Damage | sample: Str {
+  zeros      | "\u{0}\u{0}"
+  controls   | "\u{1a}\u{1}\u{ffff}"
+  utf16      | "<\u{0}t\u{0}u\u{0}>\u{0}\n\u{0}"
+}
+
+test "a stretch of damage gets no more problems for being longer, wherever it is" {
+  unit = "<tu tuid='a'>{variant("en", "a<ph x='1'>&lt;</ph>b")}</tu>"
+  document = "<?xml version='1.0'?>" + memory(unit)
+  at = each(0..=document.size)
+  (damage, rest) = (each(Damage.all), each("", document[at..]))
+  short = outline(document[..at] + damage.sample + rest)
+  long = outline(document[..at] + damage.sample.repeat(9) + rest)
+  expect short.any(line => line.contains(": error: "))
+  expect long.size == short.size
+}

@@ -116,6 +116,12 @@ def check_extremes():
     assert run(memory(f'<tu {attributes}>{variants}</tu>'), 'check')[0].count('\n') == count + 1
 
 
+def check_unfinished_download():
+    document = random_memory(1_000).removesuffix('</body></tmx>') + '\0' * 40_000_000
+    assert run(document, 'check', exit_code=1)[1].count('\n') == 3
+
+
 check_tsv()
 check_columns()
 check_extremes()
+check_unfinished_download()
