@@ -34,6 +34,8 @@
 - An unknown element is an error. In a segment its text is kept, and elsewhere it's skipped whole.
   Unknown attributes are ignored.
 - An entity or a character reference that can't be resolved stays in the text as it was written.
+- Characters that XML forbids get one error for each unbroken run of them, and none past the place
+  where reading stopped.
 - The old `lang` attribute stands in for `xml:lang`, with a warning.
 - If the declaration says UTF-16 and the bytes are UTF-8, or the reverse, the bytes decide, with a
   warning. So they do if it says ASCII and they aren't.

@@ -69,7 +69,7 @@ pub fn read<E>(file: Source, handle: fn(Unit) fails E) -> Summary {
   var reader = Reader(file), summary = Summary {}
   read_document(edit reader, edit summary, handle) catch Stop(stop) {
     problem = stop.problem
-    reader.report(Problem { ..problem, message: "{problem.message} (reading stopped here)" })
+    reader.give_up(Problem { ..problem, message: "{problem.message} (reading stopped here)" })
   }
 
   Summary { ..summary, problems: reader.into_problems() }

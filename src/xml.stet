@@ -44,7 +44,6 @@ pub fn Reader.read_root(edit self) -> Tag {
   claim if succeeds { old @file.is_whole and @seen.is_at_start_of(result) }
 
   @read_prolog()
-  @check_characters()
   if @input.is_at_end() {
     fail Stop(error(@input.offset(), "the file has no root element"))
   }
@@ -124,17 +123,28 @@ pub fn Reader.finish(edit self) {
 
   @skip_filler()
   if not @input.is_at_end() { fail @expected("nothing after the root element") }
+  @check_characters(@input.offset())
 }
 
-fn Reader.check_characters(edit self) {
-  var offset = 0
-  for char in @input.text.chars {
-    if not xml_chars.is_allowed(char) {
-      code = Int(char).hex(4).upper_ascii()
-      @problems.push(error(offset, "XML doesn't allow the character U+{code}"))
-    }
+// Takes the place of `finish` once a call has failed with a Stop.
+pub fn Reader.give_up(edit self, take problem: Problem) {
+  @check_characters(min(problem.offset, @input.offset()))
+  @problems.push(problem)
+}
 
-    offset += char.utf8_size()
+// Reports each run of forbidden characters that starts no later than `last`. A run is one mistake,
+// since an unfinished download may end in millions of zeros.
+fn Reader.check_characters(edit self, last: Size) {
+  var input = scan.new(@file.text)
+  loop {
+    _ = input.eat_chars_while(xml_chars.is_allowed)
+    offset = input.offset()
+    if offset > last { return }
+    first = input.next() else return
+    more_count = input.eat_chars_while(char => not xml_chars.is_allowed(char)).char_count()
+    code = Int(first).hex(4).upper_ascii()
+    others = if more_count == 0 { "" } else { ", or the {more_count.with_commas()} after it" }
+    @problems.push(error(offset, "XML doesn't allow the character U+{code}{others}"))
   }
 }
 

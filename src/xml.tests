@@ -6,7 +6,7 @@ fn outline(document: [u8]) -> List<Text> {
     add_element(edit reader, reader.read_root(), edit tree)
     reader.finish()
   } catch stop {
-    reader.report(stop.problem)
+    reader.give_up(stop.problem)
   }
 
   [tree] + problems.describe(reader.problems, file.text)
