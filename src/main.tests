@@ -231,3 +231,14 @@ test "show agrees with a plain model" (units: List<List<ModelVariant>>) with sce
     if unpaired_count > 0 { expect result.exit_code == 1 }
   })
 }
+
+test "a language isn't said to be absent from a file that wasn't read to its end" with scenarios {
+  input = memory("<tu>{variant("en", "a")}</tu>\n<tu></tuv>\n<tu>{variant("fr", "b")}</tu>")
+  stop = "-:3:5: error: expected </tu>, but found </tuv> (reading stopped here)\n"
+  with_tool(() => {
+    expect run_command("show - en fr", input).stderr
+      == stop + "tmx: no unit that was read has fr; their languages are en\n"
+    expect run_command("check -", input).stdout
+      == "en: 1 unit\n1 unit before reading stopped, 1 error, 0 unsupported, 0 warnings\n"
+  })
+}

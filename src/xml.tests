@@ -142,3 +142,8 @@ test exit_code_with {
   " a PUBLIC 'id'"                     => 1
   " a PUBLIC '<' 'a.dtd'"              => 1
 }
+
+test "a bad byte in the declaration isn't taken for the end of the file" {
+  expect problems_in(concat(["<?xml version=", [0x94], "1.0", [0x94], "?><a/>"]))
+    == "1:15: error: the bytes here aren't valid UTF-8"
+}
