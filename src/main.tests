@@ -242,3 +242,19 @@ test "a language isn't said to be absent from a file that wasn't read to its end
       == "en: 1 unit\n1 unit before reading stopped, 1 error, 0 unsupported, 0 warnings\n"
   })
 }
+
+test "what's said of the whole file is true, wherever reading stops" {
+  units = "<tu>{variant("en", "a")}</tu><tu>{variant("fr", "b")}</tu>"
+  document = "<?xml version='1.0'?><!DOCTYPE tmx>{memory(units)}"
+  at = each(0..document.size)
+  damage: List<u8> = each(['<', '<'], [0xff])
+  file = source.decode(concat([document[..at], damage, document[at..]]))
+
+  summary = tmx.read(file, _ => {})
+  counts = layout.summary_lines(summary)
+  if counts.contains(" in all") { expect counts.contains("2 units in all") }
+
+  complaint = absent_languages(summary, Languages { left: "en", right: "fr" }) else ""
+  expect not complaint.contains("no unit has") and not complaint.contains("the file's")
+  expect summary.problems.all(problem => not problem.message.contains("the file ends"))
+}
