@@ -137,5 +137,12 @@ pub fn summary_lines(summary: Summary) -> Text {
     text.add("{escape(language)}: {count.with_noun("unit")}\n")
   }
 
-  text + "{summary.unit_count.with_noun("unit")} in all, {problems.tally(summary.problems)}\n"
+  text + "{total(summary)}, {problems.tally(summary.problems)}\n"
+}
+
+fn total(summary: Summary) -> Text {
+  claim is_safe(result)
+
+  units = summary.unit_count.with_noun("unit")
+  if summary.stopped_early { "{units} before reading stopped" } else { "{units} in all" }
 }

@@ -132,7 +132,12 @@ fn absent_languages(summary: tmx.Summary, languages: Languages) -> Text? {
   known = summary.units_by_language
   absent = Set.of([languages.left, languages.right]).keys().filter(key => not known.has(key))
   if absent.is_empty() or known.is_empty() { return none }
-  "no unit has {absent.join(" or ")}; the file's languages are {known.keys().join(", ")}"
+  (wanted, found) = (absent.join(" or "), known.keys().join(", "))
+  if summary.stopped_early {
+    "no unit that was read has {wanted}; their languages are {found}"
+  } else {
+    "no unit has {wanted}; the file's languages are {found}"
+  }
 }
 
 // Prints the problems on standard error, and returns the exit code that they call for.

@@ -247,7 +247,7 @@ test "what's said of the whole file is true, wherever reading stops" {
   units = "<tu>{variant("en", "a")}</tu><tu>{variant("fr", "b")}</tu>"
   document = "<?xml version='1.0'?><!DOCTYPE tmx>{memory(units)}"
   at = each(0..document.size)
-  damage: List<u8> = each(['<', '<'], [0xff])
+  damage: List<u8> = each([], ['<', '<'], [0xff])
   file = source.decode(concat([document[..at], damage, document[at..]]))
 
   summary = tmx.read(file, _ => {})

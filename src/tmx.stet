@@ -36,6 +36,7 @@ pub data Summary {
   unit_count: Int = 0,
   units_by_language: Map<Text, Int> = Map(),
   problems: List<Problem> = [],
+  stopped_early: Bool = false,  // The file may have units that aren't counted here.
 }
 
 // Language tags ignore case.
@@ -70,6 +71,7 @@ pub fn read<E>(file: Source, handle: fn(Unit) fails E) -> Summary {
   read_document(edit reader, edit summary, handle) catch Stop(stop) {
     problem = stop.problem
     reader.give_up(Problem { ..problem, message: "{problem.message} (reading stopped here)" })
+    summary.stopped_early = true
   }
 
   Summary { ..summary, problems: reader.into_problems() }

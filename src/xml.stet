@@ -319,6 +319,7 @@ fn Reader.read_until(edit self, end: Str, start: Size, construct: Str) -> Str {
 }
 
 fn Reader.expected(self, description: Str) -> Stop {
+  if @input.is_at_end() and not @file.is_whole { return @invalid_bytes() }
   ending = if @input.is_at_end() { ", but the file ends" } else { "" }
   Stop(error(@input.offset(), "expected {description}{ending}"))
 }

@@ -9,9 +9,7 @@ fn Reader.read_prolog(edit self) {
     @read_declaration()
   }
 
-  if not @file.is_whole {
-    fail Stop(error(@file.text.size, "the bytes here aren't valid {@file.encoding.title}"))
-  }
+  if not @file.is_whole { fail @invalid_bytes() }
 
   @skip_filler()
   if @input.rest.starts_with("<!DOCTYPE") { @skip_doctype() }
@@ -56,6 +54,10 @@ fn Reader.read_declaration(edit self) {
   if declared != @file.encoding or is_beyond_ascii {
     @problems.push(warning(0, "the file says that it's {name}, but it's {@file.encoding.title}"))
   }
+}
+
+fn Reader.invalid_bytes(self) -> Stop {
+  Stop(error(@file.text.size, "the bytes here aren't valid {@file.encoding.title}"))
 }
 
 fn unreadable_encoding(name: Str) -> Stop {
