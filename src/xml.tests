@@ -147,3 +147,25 @@ test "a bad byte in the declaration isn't taken for the end of the file" {
   expect problems_in(concat(["<?xml version=", [0x94], "1.0", [0x94], "?><a/>"]))
     == "1:15: error: the bytes here aren't valid UTF-8"
 }
+
+fn last_problem_in(document: Str) -> Text { outline(document.bytes).last() else "" }
+
+test "an entity that no DTD could define is an error" {
+  standalone = "<?xml version='1.0' standalone='yes'?><!DOCTYPE a SYSTEM 'a.dtd'>"
+  expect last_problem_in("{each("<!DOCTYPE a>", "<!DOCTYPE a []>", standalone)}\n<a>&nbsp;</a>")
+    == "2:4: error: the entity &nbsp; isn't defined"
+
+  // This is &#233; without its #.
+  expect last_problem_in("<!DOCTYPE a SYSTEM 'a.dtd'>\n<a>&233;</a>")
+    == "2:4: error: & has to be written as &amp;"
+}
+
+test "a malformed version or encoding is an error" {
+  version = each("", "1,0", " 1.0", "1.")
+  expect problems_in("<?xml version='{version}'?><a/>")
+    == "1:1: error: \"{version}\" isn't a version of XML"
+
+  encoding = each("", "UTF 8", "8859-1")
+  expect problems_in("<?xml version='1.0' encoding='{encoding}'?><a/>")
+    == "1:1: error: \"{encoding}\" isn't the name of an encoding"
+}
