@@ -1,8 +1,8 @@
 #!/usr/bin/env python3
 """Damages a memory in many small ways, and compares the built program, $PROGRAM, with expat.
 
-Reading XML is the part that no proof covers. A file that expat rejects must never pass, and one
-that passes has to show the text that expat reads.
+Reading XML is the part that no proof covers. A file that expat rejects must never pass, and has to
+get an error unless it was partly left unread. One that passes has to show the text that expat reads.
 """
 import os
 import random
@@ -10,6 +10,7 @@ import re
 import subprocess
 import sys
 from xml.etree import ElementTree
+from xml.parsers import expat
 
 LANGUAGE = '{http://www.w3.org/XML/1998/namespace}lang'
 MEMORY = '''<?xml version="1.0" encoding="UTF-8" standalone="no"?>
@@ -23,16 +24,19 @@ MEMORY = '''<?xml version="1.0" encoding="UTF-8" standalone="no"?>
 </body></tmx>
 '''.encode()
 
+# In the last two, no DTD can define an entity.
+MEMORIES = [MEMORY, MEMORY.replace(b'"no"', b'"yes"'), re.sub(b" PUBLIC.*dtd'", b'', MEMORY)]
+
 # U+FEFF isn't here, since XML's fifth edition allows it in a name and expat follows the fourth.
 INSERTIONS = [each.encode() for each in [
     '<', '>', '&', ';', '"', "'", '=', '/', '!', '?', '-', '--', '[', ']', ']]>', '#', 'x', '0', ' ',
     '\t', '\r', '\n', '\0', '\x0c', '\x1b', '\x85', '\ufffe', '⟦', '<!--', '-->', '<![CDATA[',
-    '<?', '?>', '</seg>', '<hi>', '</hi>', '&#0;', '&#13;', '&nbsp;', '<?xml version="1.0"?>',
+    '<?', '?>', '</seg>', '<hi>', '</hi>', '&#0;', '&#13;', '&nbsp;', '&1;',
+    '<?xml version="1.0"?>',
 ]] + [b'\xff', b'\xc3', b'\xc0\x80', b'\xed\xa0\x80']
 
 
-def damage(rng):
-    document = MEMORY
+def damage(document, rng):
     for _ in range(rng.choice([1, 1, 2])):
         at = rng.randrange(len(document) + 1)
         insertion = rng.choice(INSERTIONS) if rng.random() < 0.7 else b''
@@ -63,15 +67,29 @@ def plain_text(printed):
                   printed)
 
 
+def check_unsupported(document, messages):
+    """A file that has no error, but something unsupported, is well formed as far as it was read."""
+    if 'the declarations in a DOCTYPE' in messages:
+        return
+    try:
+        expat.ParserCreate().Parse(document, True)
+    except (expat.ExpatError, LookupError) as error:
+        if "can't be read; convert" not in messages or 'declaration not well-formed' in str(error):
+            sys.exit(f'{document} got no error, but expat says: {error}')
+
+
 def passes(document):
     result = subprocess.run([os.environ['PROGRAM'], 'show', '-', 'en', 'fr', '--tsv'],
                             input=document, capture_output=True, timeout=60)
     assert result.returncode in (0, 1, 2, 3), (document, result.stderr)
+    # The program takes this spelling of UTF-8 on purpose, and expat doesn't know it.
+    document = document.replace(b'"UTF8"', b'"UTF-8"')
+    if result.returncode == 3:
+        check_unsupported(document, result.stderr.decode())
     if result.returncode != 0:
         return False
     try:
-        # The program takes this spelling of UTF-8 on purpose, and expat doesn't know it.
-        root = ElementTree.fromstring(document.replace(b'"UTF8"', b'"UTF-8"'))
+        root = ElementTree.fromstring(document)
     except (ElementTree.ParseError, LookupError) as error:
         sys.exit(f'{document} passed, but expat says: {error}')
     rows = [line.split('\t')[2:] for line in result.stdout.decode().split('\n')[1:-1]]
@@ -79,8 +97,9 @@ def passes(document):
     return True
 
 
-assert passes(MEMORY)
 count = int(sys.argv[1]) if len(sys.argv) > 1 else 3_000
 rng = random.Random(1)
-passed_count = sum(passes(damage(rng)) for _ in range(count))
-assert passed_count > count / 10, 'too few files passed for their text to be compared'
+for memory in MEMORIES:
+    assert passes(memory)
+    passed_count = sum(passes(damage(memory, rng)) for _ in range(count))
+    assert passed_count > count / 10, 'too few files passed for their text to be compared'
