@@ -34,6 +34,7 @@
 - An unknown element is an error. In a segment its text is kept, and elsewhere it's skipped whole.
   Unknown attributes are ignored.
 - An entity or a character reference that can't be resolved stays in the text as it was written.
+  It's an error, unless it's an entity that the file's DOCTYPE could define, which is unsupported.
 - Characters that XML forbids get one error for each unbroken run of them, and none past the place
   where reading stopped.
 - The old `lang` attribute stands in for `xml:lang`, with a warning.

@@ -21,7 +21,8 @@ pub type Reader {
   input: scan.Scanner,
   open_names: List<Str> = [],
   is_in_empty_tag: Bool = false,
-  has_doctype: Bool = false,
+  is_standalone: Bool = false,
+  may_have_entities: Bool = false,  // The DOCTYPE could define some.
   pub readonly seen: ProofOnly<Tree> = proof_only(Tree {}),
 }
   claim every method { keeps(old @problems, @problems) }
@@ -242,8 +243,9 @@ fn Reader.read_text(edit self) -> Text {
 fn Reader.read_reference(edit self, edit text: Text) {
   offset = @input.offset()
   _ = @input.eat("&")
+  starts_well = @is_at_name() or @input.rest.starts_with("#")
   name = @input.eat_chars_while(char => char == '#' or xml_chars.can_continue_name(char))
-  is_reference = not name.is_empty() and @input.eat(";")
+  is_reference = starts_well and @input.eat(";")
   if is_reference and xml_chars.resolve(name) is some(char) { return text.push_char(char) }
 
   text.add(@input.text_since(offset))
@@ -252,7 +254,7 @@ fn Reader.read_reference(edit self, edit text: Text) {
       error(offset, "& has to be written as &amp;")
     } else if name.has('#') {
       error(offset, "&{name}; isn't a character that XML allows")
-    } else if @has_doctype {
+    } else if @may_have_entities {
       unsupported(offset, "entities from a DTD aren't expanded, so &{name}; is kept as written")
     } else {
       error(offset, "the entity &{name}; isn't defined")

@@ -32,17 +32,25 @@ fn Reader.read_declaration(edit self) {
     @problems.push(error(0, message))
   }
 
-  if attributes.get("standalone") is some(value) and value is not "yes" | "no" {
-    @problems.push(error(0, "standalone has to be yes or no"))
+  match attributes.get("standalone") {
+    some("yes") => @is_standalone = true
+    some("no") | none => {}
+    else => @problems.push(error(0, "standalone has to be yes or no"))
   }
 
   match attributes.get("version") {
     some("1.0") => {}
-    some(version) => @problems.push(unsupported(0, "XML {version} is read as XML 1.0"))
+    some(version) if is_version(version) =>
+      @problems.push(unsupported(0, "XML {version} is read as XML 1.0"))
+    some(other) => @problems.push(error(0, "\"{other}\" isn't a version of XML"))
     none => @problems.push(error(0, "the XML declaration has no version"))
   }
 
   name = attributes.get("encoding") else return
+  if not is_encoding_name(name) {
+    fail Stop(error(0, "\"{name}\" isn't the name of an encoding"))
+  }
+
   declared: source.Encoding = match name.lower_ascii() {
     "utf-8" | "utf8" | "us-ascii" | "ascii" => :utf8
     "utf-16" | "utf-16le" | "utf-16be" => :utf16
@@ -54,6 +62,17 @@ fn Reader.read_declaration(edit self) {
   if declared != @file.encoding or is_beyond_ascii {
     @problems.push(warning(0, "the file says that it's {name}, but it's {@file.encoding.title}"))
   }
+}
+
+fn is_version(text: Str) -> Bool {
+  (major, some(minor)) = text.cut('.') else return false
+  [major, minor].all(part => not part.is_empty() and part.bytes.all(byte => byte.is_digit()))
+}
+
+fn is_encoding_name(text: Str) -> Bool {
+  first = text.get(0) else return false
+  first.is_letter()
+    and text.bytes.all(byte => byte.is_letter() or byte.is_digit() or byte is '.' | '_' | '-')
 }
 
 fn Reader.invalid_bytes(self) -> Stop {
@@ -77,7 +96,6 @@ fn Reader.skip_doctype(edit self) {
   @input.skip_while(spaces)
   @read_exactly(">")
 
-  @has_doctype = true
   @problems.push(warning(start, "DTD validation is unsupported, so the DOCTYPE is ignored"))
 }
 
@@ -94,6 +112,9 @@ fn Reader.skip_external_id(edit self) {
 
   @read_spaces()
   _ = @read_literal()
+
+  // A standalone file may only use the entities that it defines itself.
+  @may_have_entities = not @is_standalone
 }
 
 // Skips from after the DOCTYPE's [ to past its ]. A declaration there may be broken, or may give a
@@ -101,6 +122,7 @@ fn Reader.skip_external_id(edit self) {
 fn Reader.skip_subset(edit self, doctype_start: Size) {
   @skip_filler()
   if @input.eat("]") { return }
+  @may_have_entities = true
   first = @input.offset()
   while not @input.eat("]") {
     if @input.peek() is some('"' | '\'') {
