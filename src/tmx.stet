@@ -61,6 +61,15 @@ pub fn read<E>(file: Source, handle: fn(Unit) fails E) -> Summary {
     every read_document(noted) failed _ { keeps(noted.problems, result.problems) }
   }
 
+  // So are those that it noted in giving up, which it does after any Stop.
+  claim if succeeds {
+    after read_document failed _ { Reader.give_up returned _ }
+  }
+
+  claim if succeeds {
+    every Reader.give_up(noted, _) returned _ { keeps(noted.problems, result.problems) }
+  }
+
   // The units are numbered in order, from 1.
   claim before read_unit(_, _, number) { number == read_unit.calls.size + 1 }
 

@@ -129,6 +129,8 @@ pub fn Reader.finish(edit self) {
 
 // Takes the place of `finish` once a call has failed with a Stop.
 pub fn Reader.give_up(edit self, take problem: Problem) {
+  claim @problems.last() == some(problem)
+
   @check_characters(min(problem.offset, @input.offset()))
   @problems.push(problem)
 }
