@@ -9,6 +9,15 @@
   the attributes that passages depend on. Gaps in the header's attributes are only warnings.
   A DOCTYPE's own form is checked. Declarations between its `[` and `]` aren't, and they could change
   what the file means, so they count as unsupported.
+- **One `x` on two markers of a segment.** They share a label, with a warning, so if their pairs
+  overlap you can't see which closer is whose. The alternative is an error.
+- **A marker with `x="missing"`.** It gets a warning, and prints as `⟦missing⟧` inside its passage,
+  so a search for that word finds it too. The alternative is to mark labels that aren't numbers.
+- **Right-to-left text.** Direction marks are spelled out and none are added, so a terminal that
+  reorders Arabic or Hebrew may move markers or swap the columns on the screen. The alternative is to
+  isolate each cell, which would send the terminal the marks that rule 6 keeps out.
+- **A long `tuid` or language tag.** It's never split, so that it can be searched for, and its
+  heading or title may be wider than the line. The alternative is to wrap it.
 
 ## Rules that must always hold
 1. Markers that correspond have the same label in both languages, in whatever order they come, and
@@ -23,6 +32,7 @@
 ## Other rules that a user would notice
 - Language tags ignore case and are printed in lower case. Otherwise they match exactly, so `en`
   doesn't choose `en-US`. If no unit has a chosen language, the message lists those that there are.
+- A memory with no units passes, whichever languages are chosen.
 - Every unit is printed, even one that has neither language, and every language is checked.
 - `i` and `x` are compared as numbers, so `07` is `7`. One that isn't a number gets a warning and is
   compared as text, and such an `x` is percent-encoded in its label. A blank one counts as missing.
