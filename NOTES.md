@@ -1,23 +1,10 @@
 # Notes
 
 ## Open questions about the spec
-- **Markers without `x`.** Many tools write only `i`. The spec says that `x` links markers across
-  languages, so equal `i` values are not taken as a link, and such markers get different labels.
-- **Two variants of one language in a unit.** The spec doesn't say which to print. The first is
-  printed, and the second gets a warning.
-- **Where checking ends and DTD validation begins.** The nesting of elements is checked, and so are
-  the attributes that passages depend on. Gaps in the header's attributes are only warnings.
-  A DOCTYPE's own form is checked. Declarations between its `[` and `]` aren't, and they could change
-  what the file means, so they count as unsupported.
-- **One `x` on two markers of a segment.** They share a label, with a warning, so if their pairs
-  overlap you can't see which closer is whose. The alternative is an error.
-- **A marker with `x="missing"`.** It gets a warning, and prints as `⟦missing⟧` inside its passage,
-  so a search for that word finds it too. The alternative is to mark labels that aren't numbers.
-- **Right-to-left text.** Direction marks are spelled out and none are added, so a terminal that
-  reorders Arabic or Hebrew may move markers or swap the columns on the screen. The alternative is to
-  isolate each cell, which would send the terminal the marks that rule 6 keeps out.
-- **A long `tuid` or language tag.** It's never split, so that it can be searched for, and its
-  heading or title may be wider than the line. The alternative is to wrap it.
+- **What counts as an accent.** Some accented letters have no composed form, such as Yoruba `ẹ́` or a
+  stressed Russian `а́`. Their accents count too, so a phrase is never found just before a combining
+  mark that Unicode calls a diacritic. A vowel sign or a virama isn't taken for one, so `कर` finds
+  `करें` and `कर्म`. The alternative is to find only whole syllables.
 
 ## Rules that must always hold
 1. Markers that correspond have the same label in both languages, in whatever order they come, and
@@ -28,17 +15,28 @@
 4. My text comes through with every space and character, and can't be mistaken for a marker.
 5. A file that's broken, or that has parts which were left out as unsupported, never passes as fine.
 6. Nothing in a file can send commands to my terminal, and my file is never changed.
+7. `--find`, `--in` and `--only` only leave units out. A kept unit prints exactly as it does without
+   them, with its own number, in file order. They hide no problem, and never change the exit code.
+8. Every unit is in exactly one state, and swapping LEFT and RIGHT never changes it.
+9. Adding, moving or removing markers never changes whether a phrase is found.
 
 ## Other rules that a user would notice
 - Language tags ignore case and are printed in lower case. Otherwise they match exactly, so `en`
   doesn't choose `en-US`. If no unit has a chosen language, the message lists those that there are.
 - A memory with no units passes, whichever languages are chosen.
-- Every unit is printed, even one that has neither language, and every language is checked.
+- Without `--find` or `--only`, every unit is printed, even one that has neither language. Every
+  language is always checked.
+- Of two variants of one language in a unit, the first is the passage, and the second gets a warning.
+- The nesting of elements is checked, and so are the attributes that passages depend on, and a
+  DOCTYPE's own form. Gaps in the header's attributes are only warnings.
+- Equal `i` values don't link markers across languages.
 - `i` and `x` are compared as numbers, so `07` is `7`. One that isn't a number gets a warning and is
   compared as text, and such an `x` is percent-encoded in its label. A blank one counts as missing.
 - An `ept` closes the latest `bpt` with its `i`, unless that's closed already. Using an `i` for two
-  `bpt`s in a segment is an error, and using an `x` twice is a warning.
-- An `x` that only one language has isn't a problem, since a translation may drop formatting.
+  `bpt`s in a segment is an error, and using an `x` twice is a warning. Those two markers share a label.
+- A marker with `x="missing"` gets a warning, and prints as `⟦missing⟧` inside its passage.
+- An `x` that only one language has isn't a problem, since a translation may drop formatting. It only
+  gets a warning under `--only mismatched`.
 - Markers aren't paired in a part that's skipped, such as a second `seg` or a `sub`, or in a segment
   that broken XML cuts short. That part's own problem is reported instead.
 - An unknown element is an error. In a segment its text is kept, and elsewhere it's skipped whole.
@@ -53,3 +51,18 @@
 - CR LF and CR in the file become LF, as XML requires. `&#13;` stays a CR.
 - Without `--width`, lines are as wide as the terminal, or 100 columns if there's none or it has
   fewer than 20. A marker that's wider than its column is split, as `⟦missing⟧` is at 20.
+- A `tuid` or a language tag is never split, so its heading or title may be wider than the line.
+- `--find` searches the text of the two passages, or of the one that `--in` names, without markers.
+  It ignores case by full folding, counts accents, and takes any run of white space for any other.
+- The argument after `--find` is the phrase, even if it starts with a dash.
+- White space is what Unicode calls White_Space, in a phrase and in a passage. A zero-width space
+  isn't. Case is folded alike in every language, so Turkish `İ` is an `i` with an accent.
+- A unit is `untranslated` if a passage is missing or has no marker and only white space. Otherwise
+  it's `mismatched` if a marker is left over on either side, and `matched` if none is.
+- Markers are matched off one to one, in the order of the text, by form and `x`. An opener or closer
+  without its partner is left over, and takes no marker from the other side. An `it` without a valid
+  `pos` is matched as the standalone that it's printed as.
+- Under `--only mismatched`, each marker or pair that's left over in a printed unit gets a warning,
+  unless it lacks its partner. The warning comes after any other problem at the same place.
+- With `--find` or `--only`, the count is the last line of standard error, in plain digits. After a
+  stop it says that it covers only what was read. There's none if input or output fails.
