@@ -1,0 +1,51 @@
+// Finds a phrase in a passage's text, whatever its case, its white space and its form of accents.
+import unicode
+
+pub type Phrase { key: Text }
+
+pub fn Phrase.new(typed: Str) -> Phrase { Phrase { key: search_key(typed) } }
+
+pub fn Phrase.is_in(self, text: Str) -> Bool {
+  key = search_key(text)
+  var start = 0
+  while key.bytes[start..].find_bytes(@key) is some(skipped) {
+    // An accent that has no composed form is still part of the letter before it.
+    if not starts_with_accent(key.bytes[start + skipped + @key.size..]) { return true }
+    start += skipped + 1
+  }
+
+  false
+}
+
+// The one spelling of all the texts that a search takes for the same.
+fn search_key(text: Str) -> Text {
+  // This is Unicode's canonical caseless match, but composed, so that "e" isn't a part of "é".
+  folded = unicode.nfc(unicode.fold_full(unicode.nfd(text)))
+  var key = ""
+  for char in folded.chars {
+    if not char.is_space() { key.push_char(char) } else if not key.ends_with(" ") { key.push(' ') }
+  }
+
+  key
+}
+
+const diacritics = code_points("Diacritic")
+const viramas = code_points("Grapheme_Link")
+
+// Vowel signs and viramas are combining marks too, but a word's stem may end just before one.
+fn starts_with_accent(text: [u8]) -> Bool {
+  (char, _) = text.decode_char(0) else return false
+  unicode.category(char) == :nonspacing_mark
+    and diacritics.has(Int(char))
+    and not viramas.has(Int(char))
+}
+
+fn code_points(property: Str) -> Set<Int> {
+  ranges = unicode.property_ranges(property) else panic("Unicode has this property")
+  var codes = Set<Int>()
+  for range in ranges.chunks(2) {
+    for code in range[0]..=range[1] { codes.add(code) }
+  }
+
+  codes
+}
