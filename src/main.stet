@@ -1,11 +1,14 @@
 // The command line, and all of the program's input and output.
 import cli
 import io
+import unicode
 import ./layout { Languages, Layout, Width }
 import ./notation { escape }
 import ./problems { Problem, are_warnings, description }
 import ./reading { plain, reads_as }
 import ./safety { is_inert, is_safe }
+import ./search { Phrase }
+import ./selection { Search, Selection }
 import ./source { Source }
 import ./tmx
 
@@ -13,15 +16,36 @@ import ./tmx
 type Command =
   | check(file: cli.FileOrDash)  // report the file's problems, and list its languages
   // check it, and print two languages
-  | show(file: cli.FileOrDash, left: Text, right: Text, ShowOptions)
+  | show(file: cli.FileOrDash, ShowOptions)
 
 data ShowOptions {
-  width: Width?,  // the width of a line (default: the terminal's, or 100)
-  tsv: Bool,      // print each unit as one line of tab-separated fields
-} where not tsv or width is none, "--width doesn't apply to --tsv"
+  left: Text,
+  right: Text,
+  width: Width?,       // the width of a line (default: the terminal's, or 100)
+  tsv: Bool,           // print each unit as one line of tab-separated fields
+  find: cli.AnyText?,  // keep only the units whose text has this phrase
+  language: Text?,     // search only this passage, which is LEFT or RIGHT
+}
+  where not tsv or width is none, "--width doesn't apply to --tsv",
+    not (find is some(phrase) and unicode.trim(phrase.text()).is_empty()),
+    "--find needs a phrase that isn't blank",
+    language is none or find is not none, "--in needs --find",
+    language is none or is_same_language(language, left) or is_same_language(language, right),
+    "--in must be LEFT or RIGHT"
+
+fn is_same_language(given: Text?, chosen: Str) -> Bool {
+  given is some(tag) and tmx.language_key(tag) == tmx.language_key(chosen)
+}
 
 Command is cli.Cli
-ShowOptions is cli.Cli { width as "-w --width COLUMNS" }
+
+ShowOptions is cli.Cli {
+  left as "LEFT",
+  right as "RIGHT",
+  width as "-w --width COLUMNS",
+  find as "--find PHRASE",
+  language as "--in LANGUAGE"
+}
 
 const fallback_width = 100
 
@@ -64,16 +88,26 @@ fn run(command: Command) -> u8 {
 
   match command {
     :check(input) => check(input.text(), load(input.path()))
-    :show(input, left, right, options) => {
-      languages = Languages { left: tmx.language_key(left), right: tmx.language_key(right) }
-      show(input.text(), load(input.path()), languages, choose_layout(options))
+    :show(input, options) => {
+      languages = Languages {
+        left: tmx.language_key(options.left),
+        right: tmx.language_key(options.right),
+      }
+
+      show(
+        input.text(),
+        load(input.path()),
+        languages,
+        choose_layout(options),
+        choose_units(options),
+      )
     }
   }
 }
 
 spec fn Command.input(self) -> cli.FileOrDash {
   match self {
-    :check(input) | :show(input, _, _, _) => input
+    :check(input) | :show(input, _) => input
   }
 }
 
@@ -88,33 +122,59 @@ fn check(name: Str, file: Source) -> u8 {
   code
 }
 
-fn show(name: Str, file: Source, languages: Languages, style: Layout) -> u8 {
+fn show(name: Str, file: Source, languages: Languages, style: Layout, wanted: Selection) -> u8 {
   claim if succeeds { is_checked(name, file, result) }
 
-  // After the titles, it prints the row of each unit that's read, once, and nothing else.
-  claim before Stdout.write(_) { Stdout.write.calls.size == tmx.read_unit.calls.size }
+  // After the titles, it prints the row of each unit that's read and kept, once, and nothing else.
+  claim before Stdout.write(_) { Stdout.write.calls.size == kept_count(wanted, languages) }
   claim before Stdout.write(data) {
     if tmx.read_unit never called {
       data == style.titles(languages)
     } else {
-      last tmx.read_unit returned unit and data == style.lines(layout.row_of(unit, languages))
+      last tmx.read_unit returned unit
+        and wanted.keeps(unit, languages)
+        and data == style.lines(layout.row_of(unit, languages))
     }
   }
 
-  claim if succeeds {
-    after tmx.read_unit returned _ { Stdout.write called }
-  }
+  claim if succeeds { Stdout.write.calls.size == 1 + kept_count(wanted, languages) }
 
-  var summary = tmx.Summary {}
+  var summary = tmx.Summary {}, shown_count = 0
   io.with_stdout(add => {
     add(style.titles(languages))
-    summary = tmx.read(file, unit => add(style.lines(layout.row_of(unit, languages))))
+    summary = tmx.read(file, unit => if wanted.keeps(unit, languages) {
+      add(style.lines(layout.row_of(unit, languages)))
+      shown_count += 1
+    })
   })
 
   code = report(name, file, summary.problems)
-  complaint = absent_languages(summary, languages) else return code
-  io.print_error(escape("tmx: {complaint}"))
-  if code == 1 { 1 } else { 2 }  // An error in the file may be why a language wasn't found.
+  complaint = absent_languages(summary, languages)
+  if complaint is some(text) { io.print_error(escape("tmx: {text}")) }
+  if wanted.has_conditions() {
+    io.print_error(escape("tmx: {count_line(shown_count, summary)}"))
+  }
+
+  // An error in the file may be why a language wasn't found.
+  if complaint is none or code == 1 { code } else { 2 }
+}
+
+spec fn kept_count(wanted: Selection, languages: Languages) -> Int {
+  tmx.read_unit.calls.count(call => call.result is some(unit) and wanted.keeps(unit, languages))
+}
+
+fn choose_units(options: ShowOptions) -> Selection {
+  language = options.language.map(tag => tmx.language_key(tag))
+  Selection { search: options.find.map(typed => Search { phrase: Phrase(typed.text()), language }) }
+}
+
+fn count_line(shown_count: Int, summary: tmx.Summary) -> Text {
+  count = "{shown_count} of {summary.unit_count} units shown"
+  if summary.stopped_early {
+    "{count}; reading stopped early, so this covers only what was read"
+  } else {
+    count
+  }
 }
 
 fn choose_layout(options: ShowOptions) -> Layout {

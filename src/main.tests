@@ -1,6 +1,6 @@
 // These tests run the real main on a simulated machine.
 import server/scenarios { CommandResult, run_command }
-import ./samples { memory, variant }
+import ./samples { bold, en_fr, memory, variant }
 
 const example: [u8] = embed "../examples/editor.tmx"
 
@@ -257,4 +257,117 @@ test "what's said of the whole file is true, wherever reading stops" {
   complaint = absent_languages(summary, Languages { left: "en", right: "fr" }) else ""
   expect not complaint.contains("no unit has") and not complaint.contains("the file's")
   expect summary.problems.all(problem => not problem.message.contains("the file ends"))
+}
+
+test "--find looks past markers, in either passage but not across the two" with scenarios {
+  input = memory(
+    en_fr("Close the window.", "Fermez la fenêtre.", "a")
+      + en_fr("Open the {bold("red")} folder.", "Ouvrez le dossier {bold("rouge")}.", "b")
+      + "<tu tuid='c'>{variant("en", "Colored <ph x='1'>\{0}</ph> Folders")}</tu>"
+      + en_fr("It is red", "Folder rouge", "d")
+      + en_fr("R<hi x='1'>ed</hi>\nfolder", "<hi x='1'>Dossier</hi> rouge", "e")
+  )
+
+  with_tool(() => {
+    expect run_command("show - en fr --tsv --find 'red folder'", input) == CommandResult {
+      stdout: "unit\ttuid\ten\tfr\n"
+        + "2\tb\tOpen the ⟦1⟧red⟦/1⟧ folder.\tOuvrez le dossier ⟦1⟧rouge⟦/1⟧.\n"
+        + "3\tc\tColored ⟦1/⟧ Folders\t⟦missing⟧\n"
+        + "5\te\tR⟦1⟧ed⟦/1⟧⟦\\n⟧folder\t⟦1⟧Dossier⟦/1⟧ rouge\n",
+      stderr: "tmx: 3 of 5 units shown\n",
+    }
+  })
+}
+
+test "--in searches one passage" with scenarios {
+  input = memory(
+    en_fr("Note : see below", "Remarque&#160;: voir plus bas")
+      + en_fr("Note: saved", "Note&#160;: enregistré", "nbsp")
+      + en_fr("Note: sent", "Note: envoyé")
+      + en_fr("A note", "Une {bold("note")}&#8239;: ici")
+  )
+
+  with_tool(() => {
+    expect run_command("show - en fr -w 60 --find 'note :' --in FR", input) == CommandResult {
+      stdout: "en                           │ fr\n"
+        + "── 2 (nbsp) ────────────────────────────────────────────────\n"
+        + "\"Note: saved\"                │ \"Note\u{a0}: enregistré\"\n"
+        + "── 4 ───────────────────────────────────────────────────────\n"
+        + "\"A note\"                     │ \"Une ⟦1⟧note⟦/1⟧\u{202f}: ici\"\n",
+      stderr: "tmx: 2 of 4 units shown\n",
+    }
+
+    expect run_command("show - EN fr --tsv --find 'note :' --in en", input).stdout
+      == "unit\ttuid\ten\tfr\n1\t\tNote : see below\tRemarque\u{a0}: voir plus bas\n"
+  })
+}
+
+test "--find ignores case but not accents, and prints the text as it's written" with scenarios {
+  units = ["Caféstraße", "Cafestrasse", "Cafe&#x301;strasse 5", "Cafèstraße"].map(
+    german => "<tu>{variant("en", "Cafe Street")}{variant("de", german)}</tu>"
+  )
+  with_tool(() => {
+    expect run_command("show - en de --tsv --find CAFÉSTRASSE", memory(units.join("")))
+      == CommandResult {
+        stdout: "unit\ttuid\ten\tde\n"
+          + "1\t\tCafe Street\tCaféstraße\n"
+          + "3\t\tCafe Street\tCafe\u{301}strasse 5\n",
+        stderr: "tmx: 2 of 4 units shown\n",
+      }
+  })
+}
+
+test "--find searches nothing but the two passages' own text" with scenarios {
+  code = "<ph x='1'>\{missing}</ph>"
+  input = memory(
+    "<tu tuid='missing'>{variant("en", "Save")}</tu>"
+      + en_fr("Open {code}", "Ouvrir {code}")
+      + "<tu><note>missing</note>{variant("en", "Lost")}{variant("fr", "Perdu")}"
+      + "{variant("en-GB", "Gone missing")}</tu>"
+  )
+
+  with_tool(() => {
+    expect run_command("show - en fr --tsv --find {each("missing", "⟦1/⟧")}", input)
+      == CommandResult { stdout: "unit\ttuid\ten\tfr\n", stderr: "tmx: 0 of 3 units shown\n" }
+  })
+}
+
+test "a phrase may start with a dash" with scenarios {
+  input = memory(en_fr("Use --force", "Forcez") + en_fr("Use force", "Forcez"))
+  with_tool(() => {
+    expect run_command("show - en fr --find --force --tsv", input).stdout
+      == "unit\ttuid\ten\tfr\n1\t\tUse --force\tForcez\n"
+  })
+}
+
+test "a wrong choice of units exits with 2, and prints no titles" with scenarios {
+  (options, message) = each(
+    ("--find ''", "--find needs a phrase that isn't blank"),
+    ("--find ' \t\u{a0}'", "--find needs a phrase that isn't blank"),
+    ("--in en", "--in needs --find"),
+    ("--find save --in ja", "--in must be LEFT or RIGHT"),
+    ("--find save --in ''", "--in must be LEFT or RIGHT"),
+  )
+
+  with_tool(() => {
+    result = run_command("show editor.tmx en fr {options}")
+    expect result.exit_code == 2 and result.stdout == "" and result.stderr.contains(message)
+  })
+}
+
+test "the count comes last, and says if reading stopped early" with scenarios {
+  with_tool(() => {
+    absent = run_command("show editor.tmx en de --find save")
+    expect absent.exit_code == 2
+    expect absent.stderr
+      == "tmx: no unit has de; the file's languages are en, fr, ja\ntmx: 1 of 4 units shown\n"
+
+    broken = memory(en_fr("a", "b") + en_fr("c", "d") + "<tu></tuv>" + en_fr("a", "b"))
+    expect run_command("show - en fr --tsv --find a", broken) == CommandResult {
+      exit_code: 1,
+      stdout: "unit\ttuid\ten\tfr\n1\t\ta\tb\n",
+      stderr: "-:4:5: error: expected </tu>, but found </tuv> (reading stopped here)\n"
+        + "tmx: 1 of 2 units shown; reading stopped early, so this covers only what was read\n",
+    }
+  })
 }

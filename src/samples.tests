@@ -9,3 +9,13 @@ pub fn memory(units: Str) -> Text { "<tmx version='1.4'>{header}<body>\n{units}<
 pub fn variant(language: Str, content: Str) -> Text {
   "<tuv xml:lang='{language}'><seg>{content}</seg></tuv>"
 }
+
+// A unit in English and French, on a line of its own.
+pub fn en_fr(english: Str, french: Str, id: Str? = none) -> Text {
+  start = if id is some(tuid) { "<tu tuid='{tuid}'>" } else { "<tu>" }
+  "{start}{variant("en", english)}{variant("fr", french)}</tu>\n"
+}
+
+pub fn bold(content: Str, x: Int = 1, i: Int = 1) -> Text {
+  "<bpt i='{i}' x='{x}'>&lt;b&gt;</bpt>{content}<ept i='{i}'>&lt;/b&gt;</ept>"
+}
