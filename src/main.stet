@@ -10,6 +10,7 @@ import ./safety { is_inert, is_safe }
 import ./search { Phrase }
 import ./selection { Search, Selection }
 import ./source { Source }
+import ./states { State }
 import ./tmx
 
 // Checks a TMX 1.4b translation memory, and prints its passages side by side.
@@ -25,6 +26,7 @@ data ShowOptions {
   tsv: Bool,           // print each unit as one line of tab-separated fields
   find: cli.AnyText?,  // keep only the units whose text has this phrase
   language: Text?,     // search only this passage, which is LEFT or RIGHT
+  only: State?,        // keep only the units in this state
 }
   where not tsv or width is none, "--width doesn't apply to --tsv",
     not (find is some(phrase) and unicode.trim(phrase.text()).is_empty()),
@@ -44,7 +46,8 @@ ShowOptions is cli.Cli {
   right as "RIGHT",
   width as "-w --width COLUMNS",
   find as "--find PHRASE",
-  language as "--in LANGUAGE"
+  language as "--in LANGUAGE",
+  only as "--only STATE"
 }
 
 const fallback_width = 100
@@ -165,7 +168,10 @@ spec fn kept_count(wanted: Selection, languages: Languages) -> Int {
 
 fn choose_units(options: ShowOptions) -> Selection {
   language = options.language.map(tag => tmx.language_key(tag))
-  Selection { search: options.find.map(typed => Search { phrase: Phrase(typed.text()), language }) }
+  Selection {
+    search: options.find.map(typed => Search { phrase: Phrase(typed.text()), language }),
+    state: options.only,
+  }
 }
 
 fn count_line(shown_count: Int, summary: tmx.Summary) -> Text {

@@ -345,6 +345,8 @@ test "a wrong choice of units exits with 2, and prints no titles" with scenarios
     ("--find ''", "--find needs a phrase that isn't blank"),
     ("--find ' \t\u{a0}'", "--find needs a phrase that isn't blank"),
     ("--in en", "--in needs --find"),
+    ("--in en --only matched", "--in needs --find"),
+    ("--only translated", "--only has to be one of untranslated, mismatched, matched"),
     ("--find save --in ja", "--in must be LEFT or RIGHT"),
     ("--find save --in ''", "--in must be LEFT or RIGHT"),
   )
@@ -369,5 +371,67 @@ test "the count comes last, and says if reading stopped early" with scenarios {
       stderr: "-:4:5: error: expected </tu>, but found </tuv> (reading stopped here)\n"
         + "tmx: 1 of 2 units shown; reading stopped early, so this covers only what was read\n",
     }
+  })
+}
+
+fn units_in_each_state() -> Text {
+  red_folder = "{bold("red")} {bold("folder", x: 2, i: 2)}"
+  ok = "<bpt i='5'>&lt;b&gt;</bpt>OK<ept i='5'>&lt;/b&gt;</ept>"
+  memory(
+    en_fr(red_folder, "{bold("dossier", x: 2)} <hi x='01'>rouge</hi>", "reordered")
+      + en_fr(bold("Stop"), "<ph x='1'/>Arrêter", "form")
+      + en_fr("<ph x='1'>%s</ph> of <ph x='2'>%s</ph>", "<ph x='1'>%s</ph> sur", "dropped")
+      + en_fr("Press {ok.replace("5", "1")}<ph/>", "<ut/>Appuyez sur {ok}", "no-x")
+      + en_fr("One<ph/>", "Un<ph/><ph/>", "added")
+      + en_fr("<ph x='1'/>Help", "", "empty")
+      + en_fr("<it pos='begin' x='1'/>Go", "<it pos='end' x='1'/>Aller", "ends")
+      + en_fr("<ph x='1'/>", "<ph x='1'/>", "only-markers")
+  )
+}
+
+test "--only matched keeps the units whose markers match, in whatever order" with scenarios {
+  with_tool(() => {
+    expect run_command("show - en fr --tsv --only matched", units_in_each_state())
+      == CommandResult {
+        stdout: "unit\ttuid\ten\tfr\n"
+          + "1\treordered\t⟦1⟧red⟦/1⟧ ⟦2⟧folder⟦/2⟧\t⟦2⟧dossier⟦/2⟧ ⟦1⟧rouge⟦/1⟧\n"
+          + "4\tno-x\tPress ⟦L#1⟧OK⟦/L#1⟧⟦L#2/⟧\t⟦R#1/⟧Appuyez sur ⟦R#2⟧OK⟦/R#2⟧\n"
+          + "8\tonly-markers\t⟦1/⟧\t⟦1/⟧\n",
+        stderr: "tmx: 3 of 8 units shown\n",
+      }
+  })
+}
+
+test "--only mismatched keeps the units with a marker left over" with scenarios {
+  with_tool(() => {
+    expect run_command("show - en fr --tsv --only mismatched", units_in_each_state())
+      == CommandResult {
+        stdout: "unit\ttuid\ten\tfr\n"
+          + "2\tform\t⟦1⟧Stop⟦/1⟧\t⟦1/⟧Arrêter\n"
+          + "3\tdropped\t⟦1/⟧ of ⟦2/⟧\t⟦1/⟧ sur\n"
+          + "5\tadded\tOne⟦L#1/⟧\tUn⟦R#1/⟧⟦R#2/⟧\n"
+          + "7\tends\t⟦1…⟧Go\t⟦…/1⟧Aller\n",
+        stderr: "tmx: 4 of 8 units shown\n",
+      }
+  })
+}
+
+test "a unit must meet both options, and a hidden unit's problem is reported" with scenarios {
+  input = memory(
+    "<tu>{variant("en", "Save the file")}</tu>\n"
+      + en_fr("Save all", "Tout <bpt i='1' x='1'/>enregistrer")
+      + en_fr("Save as", " &#160;")
+      + "<tu>{variant("en", "Print")}</tu>\n"
+      + en_fr("Save", "Enregistrer")
+  )
+
+  with_tool(() => {
+    expect run_command("show - en fr --tsv --only untranslated --find save", input)
+      == CommandResult {
+        exit_code: 1,
+        stdout: "unit\ttuid\ten\tfr\n1\t\tSave the file\t⟦missing⟧\n3\t\tSave as\t \u{a0}\n",
+        stderr: "-:3:78: error: unit 2: <bpt i=\"1\"> has no <ept> after it in its segment\n"
+          + "tmx: 2 of 5 units shown\n",
+      }
   })
 }

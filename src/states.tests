@@ -1,0 +1,56 @@
+import ./source
+import ./xml
+
+fn parse(content: Str) -> Segment {
+  file = source.decode("<seg>{content}</seg>".bytes)
+  var reader = xml.Reader(file)
+  _ = reader.read_root()
+  segments.read_segment(edit reader)
+}
+
+fn state(left: Str, right: Str) -> State {
+  (a, b) = (parse(left), parse(right))
+  forward = state_of(a, b)
+  expect state_of(b, a) == forward
+  forward
+}
+
+test "a unit is untranslated if a passage is missing, whatever the other has" {
+  other = parse(each("a", "<ph/>", "<bpt i='1'/>"))
+  expect state_of(none, other) == :untranslated and state_of(other, none) == :untranslated
+  expect state_of(none, none) == :untranslated
+}
+
+test state {
+  "a", "b"                                   => :matched
+  "a", ""                                    => :untranslated
+  "<ept i='1'/>", " \n&#160;&#x3000;"        => :untranslated
+  "a", "&#x200B;"                            => :matched
+  "<ph/>", " <ut/>"                          => :matched
+  "<ph/>", "a"                               => :mismatched
+  "<ph x='1'/>", "<ph/>"                     => :mismatched
+  "<ph x='1'/>", "<ph x='2'/>"               => :mismatched
+  "<ph x='1'/>", "<ph x='1'/><ph x='1'/>"    => :mismatched
+  "<ph x='1'/>", "<hi x='1'/>"               => :mismatched
+  "<ph/>", "<it pos='begin'/>"               => :mismatched
+  "<ph/>", "<it/>"                           => :matched
+  "<it pos='end'/>", "<it pos='begin'/>"     => :mismatched
+  "<it pos='end' x='1'/>", "<it pos='end' x='01'/>" => :matched
+  "<hi/>", "<bpt i='7'/><ept i='7'/>"        => :matched
+  "<hi><hi/></hi>", "<bpt i='1'/><bpt i='2'/><ept i='1'/><ept i='2'/>" => :matched
+  "<bpt i='1' x='1'/>", "<bpt i='1' x='1'/>" => :mismatched
+  "<ept i='1'/>", "<ept i='1'/>"             => :mismatched
+}
+
+fn unmatched(own: Str, other: Str) -> List<Size> {
+  find_unmatched(parse(own).markers, parse(other).markers)
+}
+
+test unmatched {
+  "<ph/><ph/><ph/>", "<ph/>"                     => [1, 2]
+  "<ph/>", "<ph/><ph/>"                          => []
+  "<ph x='2'/><ph x='1'/>", "<ph x='1'/>"        => [0]
+  "<hi x='1'/><hi x='1'/>", "<hi x='1'/>"        => [2]
+  "<bpt i='1' x='1'/><hi x='1'/>", "<hi x='1'/>" => []
+  "<hi x='1'/>", "<bpt i='1' x='1'/>"            => [0]
+}
