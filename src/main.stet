@@ -3,7 +3,7 @@ import cli
 import io
 import unicode
 import ./layout { Languages, Layout, Width }
-import ./notation { escape }
+import ./notation { Ending, escape, items_in }
 import ./problems { Problem, are_warnings, description }
 import ./reading { plain, reads_as }
 import ./safety { is_inert, is_safe }
@@ -60,16 +60,20 @@ claim before io.print_error(message) { is_inert(message) }
 claim never uses Stdout except [io.with_stdout, cli.read, cli.report]
 claim never uses Log except [io.print_error, io.report, cli.report]
 
-// Standard error has had this line, after the file's name.
-spec fn is_shown(line: [u8], name: Str) -> Bool {
-  any io.print_error(message) returned _ { reads_as(message, plain(name.bytes + ":" + line)) }
+// Standard error has had this line and its ending, after the file's name.
+spec fn is_shown(line: [u8], ending: Ending?, name: Str) -> Bool {
+  any io.print_error(message) returned _ {
+    reads_as(message, plain(name.bytes + ":" + line) + items_in(ending))
+  }
 }
 
 // The file was read, all of its problems were shown, and the exit code agrees with them.
 spec fn is_checked(name: Str, file: Source, code: u8) -> Bool {
   any tmx.read(read_file, _) returned summary {
     read_file == file
-      and (every problem in summary.problems { is_shown(description(problem, file.text), name) })
+      and (every problem in summary.problems {
+        is_shown(description(problem, file.text), problem.ending, name)
+      })
       and (code != 0 or are_warnings(summary.problems))
       and (code == 1) == summary.problems.any(problem => problem.severity == :error)
   }
@@ -142,16 +146,17 @@ fn show(name: Str, file: Source, languages: Languages, style: Layout, wanted: Se
 
   claim if succeeds { Stdout.write.calls.size == 1 + kept_count(wanted, languages) }
 
-  var summary = tmx.Summary {}, shown_count = 0
+  var summary = tmx.Summary {}, shown_count = 0, unmatched = List<Problem>()
   io.with_stdout(add => {
     add(style.titles(languages))
     summary = tmx.read(file, unit => if wanted.keeps(unit, languages) {
       add(style.lines(layout.row_of(unit, languages)))
       shown_count += 1
+      unmatched.append(wanted.warnings(unit, languages))
     })
   })
 
-  code = report(name, file, summary.problems)
+  code = report(name, file, summary.problems + unmatched)
   complaint = absent_languages(summary, languages)
   if complaint is some(text) { io.print_error(escape("tmx: {text}")) }
   if wanted.has_conditions() {
@@ -208,15 +213,18 @@ fn absent_languages(summary: tmx.Summary, languages: Languages) -> Text? {
 
 // Prints the problems on standard error, and returns the exit code that they call for.
 fn report(name: Str, file: Source, found: [Problem]) -> u8 {
-  claim every problem in found { is_shown(description(problem, file.text), name) }
+  claim every problem in found {
+    is_shown(description(problem, file.text), problem.ending, name)
+  }
+
   claim io.print_error.calls.size == found.size
   claim result == problems.exit_code(found)
 
   lines = problems.describe(found, file.text)
   for at, line in lines {
-    invariant every done in 0..at { is_shown(lines[done], name) }
+    invariant every done in 0..at { is_shown(lines[done].text, lines[done].ending, name) }
 
-    io.print_error(escape("{name}:{line}"))
+    io.print_error(notation.message("{name}:{line.text}", line.ending))
   }
 
   problems.exit_code(found)

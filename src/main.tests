@@ -402,7 +402,7 @@ test "--only matched keeps the units whose markers match, in whatever order" wit
   })
 }
 
-test "--only mismatched keeps the units with a marker left over" with scenarios {
+test "--only mismatched keeps the units with a marker left over, and warns of each" with scenarios {
   with_tool(() => {
     expect run_command("show - en fr --tsv --only mismatched", units_in_each_state())
       == CommandResult {
@@ -411,7 +411,13 @@ test "--only mismatched keeps the units with a marker left over" with scenarios 
           + "3\tdropped\t⟦1/⟧ of ⟦2/⟧\t⟦1/⟧ sur\n"
           + "5\tadded\tOne⟦L#1/⟧\tUn⟦R#1/⟧⟦R#2/⟧\n"
           + "7\tends\t⟦1…⟧Go\t⟦…/1⟧Aller\n",
-        stderr: "tmx: 4 of 8 units shown\n",
+        stderr: "-:3:41: warning: unit 2: ⟦1⟧ has no match in fr\n"
+          + "-:3:140: warning: unit 2: ⟦1/⟧ has no match in en\n"
+          + "-:4:65: warning: unit 3: ⟦2/⟧ has no match in fr\n"
+          + "-:6:93: warning: unit 5: ⟦R#2/⟧ has no match in en\n"
+          + "-:8:41: warning: unit 7: ⟦1…⟧ has no match in fr\n"
+          + "-:8:102: warning: unit 7: ⟦…/1⟧ has no match in en\n"
+          + "tmx: 4 of 8 units shown\n",
       }
   })
 }
@@ -433,5 +439,41 @@ test "a unit must meet both options, and a hidden unit's problem is reported" wi
         stderr: "-:3:78: error: unit 2: <bpt i=\"1\"> has no <ept> after it in its segment\n"
           + "tmx: 2 of 5 units shown\n",
       }
+  })
+}
+
+test "the warnings are among the other problems, and only for printed units" with scenarios {
+  input = memory(
+    en_fr("a\n<ph x='1'/>\n<bpt i='1' x='2'/>", "\n<ph x='3'><sub/></ph>")
+      + en_fr("b<ph/>", "b")
+      + en_fr("a\n<ph x='q'/>", "a")
+  )
+
+  with_tool(() => {
+    result = run_command("show - fr en --only mismatched --find a", input)
+    expect result.exit_code == 1
+    expect result.stderr.lines() == [
+      "-:3:1: warning: unit 1: ⟦1/⟧ has no match in fr",
+      `-:4:1: error: unit 1: <bpt i="1"> has no <ept> after it in its segment`,
+      "-:5:1: warning: unit 1: ⟦3/⟧ has no match in en",
+      "-:5:11: unsupported: unit 1: the subflow in <sub> is neither checked nor printed",
+      `-:8:1: warning: unit 3: x="q" should be a number`,
+      "-:8:1: warning: unit 3: ⟦q/⟧ has no match in fr",
+      "tmx: 2 of 3 units shown",
+    ]
+
+    expect not run_command("show - fr en --find a", input).stderr.contains("no match")
+  })
+}
+
+test "a warning's marker is the only part of it that isn't escaped" with scenarios {
+  language = "⟦1⟧\u{202e}"
+  input = memory("<tu>{variant(language, "a")}{variant("en", "\n<ph x='⟧\u{9b}'/>")}</tu>")
+  with_tool(() => {
+    expect run_command("show - en {language} --only mismatched", input).stderr.lines() == [
+      `-:3:1: warning: unit 1: x="⟦\u27E7⟧⟦\u009B⟧" should be a number`,
+      `-:3:1: warning: unit 1: ⟦%E2%9F%A7%C2%9B/⟧ has no match in ⟦\u27E6⟧1⟦\u27E7⟧⟦\u202E⟧`,
+      "tmx: 1 of 1 units shown",
+    ]
   })
 }

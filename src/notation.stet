@@ -131,6 +131,29 @@ pub fn escape(text: Str) -> Text {
   take printed.text
 }
 
+// The end of a message: a marker that doesn't lack its partner, and then some text.
+pub data Ending { role: Role, label: Label, text: Text }
+
+pub spec fn items_in(ending: Ending?) -> [Item] {
+  last = ending else return []
+  [note(marker_form(last.role, spelling(last.label), false))] + plain(last.text)
+}
+
+// Escapes all of a message but its ending's marker, which is printed as it is in its passage.
+pub fn message(start: Str, ending: Ending?) -> Text {
+  claim reads_as(result, plain(start) + items_in(ending))
+  claim is_inert(result)
+
+  var printed = Printed.new()
+  printed.add_text(start)
+  if ending is some(last) {
+    printed.add_marker(last.role, last.label, false)
+    printed.add_text(last.text)
+  }
+
+  take printed.text
+}
+
 // What's been printed so far, and what a reader will take it for.
 type Printed { text: Text, items: ProofOnly<List<Item>> }
   claim reads_as(@text, @items), is_inert(@text)

@@ -1,11 +1,13 @@
 // What can be wrong with a file, where it is, and what that means for the exit code.
+import ./notation { Ending }
 import ./safety { is_safe }
 
 // A warning never changes the exit code. `unsupported` means that a part of the file was left out.
 pub type Severity = warning | unsupported | error
 
-// `offset` counts bytes of the decoded text.
-pub data Problem { severity: Severity, offset: Size, message: Text }
+// `offset` counts bytes of the decoded text. The message will be escaped, so a marker that's to be
+// shown as it is in its passage has to go in the `ending`, which follows it.
+pub data Problem { severity: Severity, offset: Size, message: Text, ending: Ending? = none }
 
 pub fn warning(offset: Size, message: Str) -> Problem {
   Problem { severity: :warning, offset, message }
@@ -55,23 +57,32 @@ pub spec fn description(problem: Problem, text: [u8]) -> [u8] {
   "{line_after(before)}:{column_after(before)}: {problem.severity.name}: {problem.message}"
 }
 
+pub data Line { text: Text, ending: Ending? }
+
+pub spec fn Line.is_for(self, problem: Problem, text: [u8]) -> Bool {
+  @text == description(problem, text) and @ending == problem.ending
+}
+
 // Returns a line for each problem, in the order of the file.
 //
 // This reads the text once, since a memory may be a single long line with many problems.
-pub fn describe(problems: [Problem], text: Str) -> List<Text> {
+pub fn describe(problems: [Problem], text: Str) -> List<Line> {
   claim result.size == problems.size
   claim every problem in problems {
-    any line in result { line == description(problem, text) }
+    any line in result { line.is_for(problem, text) }
   }
 
-  var lines = List<Text>(), place = Place {}
+  var lines = List<Line>(), place = Place {}
   sorted = problems.sorted_by(each => each.offset)
   for at, problem in sorted {
     invariant place.is_in(text) and lines.size == at
-    invariant every done in 0..at { lines[done] == description(sorted[done], text) }
+    invariant every done in 0..at { lines[done].is_for(sorted[done], text) }
 
     place.advance(text, problem.offset)
-    lines.push("{place.line}:{place.column}: {problem.severity.name}: {problem.message}")
+    lines.push(Line {
+      text: "{place.line}:{place.column}: {problem.severity.name}: {problem.message}",
+      ending: problem.ending,
+    })
   }
 
   lines

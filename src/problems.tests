@@ -1,6 +1,6 @@
 test "problems are listed in the order of the file, with columns in characters" {
   found = [error(9, "last"), warning(0, "first"), unsupported(8, "after two letters")]
-  expect describe(found, "ab\né日x")
+  expect describe(found, "ab\né日x").map(line => line.text)
     == ["1:1: warning: first", "2:3: unsupported: after two letters", "2:4: error: last"]
 }
 

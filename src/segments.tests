@@ -7,7 +7,7 @@ fn parse(content: Str) -> (Segment, List<Text>) {
   _ = reader.read_root()
   segment = read_segment(edit reader)
   reader.finish()
-  (segment, problems.describe(reader.problems, file.text))
+  (segment, problems.describe(reader.problems, file.text).map(line => line.text))
 }
 
 test "text keeps its spaces, and native codes aren't part of it" {

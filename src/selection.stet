@@ -1,7 +1,11 @@
-// Decides which units `show` prints.
+// Decides which units `show` prints, and what it warns of in them.
+import ./labels { Side, label_markers }
 import ./layout { Languages }
+import ./markers { Marker }
+import ./notation { Ending }
+import ./problems { Problem }
 import ./search { Phrase }
-import ./states { State, state_of }
+import ./states { State, find_unmatched, state_of }
 import ./tmx { Unit }
 
 // Without a `language`, both passages are searched.
@@ -25,4 +29,33 @@ fn state_in(unit: Unit, languages: Languages) -> State {
 fn Search.finds(self, unit: Unit, language: Str) -> Bool {
   if @language is some(chosen) and chosen != language { return false }
   unit.passages.get(language) is some(segment) and @phrase.is_in(segment.text)
+}
+
+// Returns the warnings that go with a unit that's kept.
+pub fn Selection.warnings(self, unit: Unit, languages: Languages) -> List<Problem> {
+  if @state != :mismatched { return [] }
+  left = unit.passages.get(languages.left) else return []
+  right = unit.passages.get(languages.right) else return []
+  report_unmatched(unit.number, left.markers, :left, right.markers, languages.right)
+    + report_unmatched(unit.number, right.markers, :right, left.markers, languages.left)
+}
+
+fn report_unmatched(
+  unit_number: Int,
+  own: [Marker],
+  side: Side,
+  other: [Marker],
+  other_language: Str,
+) -> List<Problem> {
+  own_labels = label_markers(own, side)
+  find_unmatched(own, other).map(at => Problem {
+    severity: :warning,
+    offset: own[at].offset,
+    message: "unit {unit_number}: ",
+    ending: Ending {
+      role: own[at].role,
+      label: own_labels[at],
+      text: " has no match in {other_language}",
+    },
+  })
 }

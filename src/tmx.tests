@@ -9,7 +9,7 @@ fn outline(document: Str) -> List<Text> {
     lines.push("{unit.number} {unit.id else "-"}{passages.join("")}")
   })
 
-  lines + problems.describe(summary.problems, file.text)
+  lines + problems.describe(summary.problems, file.text).map(line => line.text)
 }
 
 test "each unit keeps its own variants, whatever their order and case" {

@@ -9,7 +9,7 @@ fn outline(document: [u8]) -> List<Text> {
     reader.give_up(stop.problem)
   }
 
-  [tree] + problems.describe(reader.problems, file.text)
+  [tree] + problems.describe(reader.problems, file.text).map(line => line.text)
 }
 
 fn add_element(edit reader: Reader, tag: Tag, edit tree: Text) {
