@@ -116,6 +116,48 @@ def check_extremes():
     assert run(memory(f'<tu {attributes}>{variants}</tu>'), 'check')[0].count('\n') == count + 1
 
 
+def search_key(text):
+    folded = unicodedata.normalize('NFC', unicodedata.normalize('NFD', text).casefold())
+    return re.sub(r'\s+', ' ', folded)
+
+
+def check_search():
+    """Markers fall anywhere, even inside a run of spaces or between a letter and its accent."""
+    rng = random.Random(2)
+    letters = 'eEéÉsSßẞﬆtσςΣᾴαİiqか한\u0301\u0323\u0345\u3099\u11ab \n\xa0\u2003'
+    texts = [''.join(rng.choices(letters, k=rng.randrange(30))) for _ in range(20_000)]
+
+    def marked(text):
+        return ''.join(char + rng.choice(['', '', '<ph>e</ph>', '<hi/>']) for char in text)
+
+    document = memory(''.join(f'<tu>{variant("en", marked(text))}</tu>' for text in texts))
+    keys = [search_key(text) for text in texts]
+    for phrase in ['E', 'e\u0301', 'SSt', ' q ', 's\xa0 Σ', 'ᾴ', 'i', 'İ', 'が', 'q\u0301', '한']:
+        pattern = re.compile(re.escape(search_key(phrase)) + '(?![\u0300-\u036f\u3099])')
+        expected = [at + 1 for at, key in enumerate(keys) if pattern.search(key)]
+        output, errors = run(document, 'show', 'en', 'en', '--tsv', '--find', phrase)
+        assert [int(line.split('\t')[0]) for line in output.split('\n')[1:-1]] == expected, phrase
+        assert expected and errors == f'tmx: {len(expected)} of {len(texts)} units shown\n'
+
+
+def check_extreme_choices():
+    """Each of these would take minutes if the work grew with the square of its size."""
+    count = 200_000
+
+    def messages(english, french, *options):
+        document = memory(f'<tu>{variant("en", english)}{variant("fr", french)}</tu>')
+        return run(document, 'show', 'en', 'fr', '--tsv', *options)[1].splitlines()
+
+    kept, hidden = ['tmx: 1 of 1 units shown'], ['tmx: 0 of 1 units shown']
+    linked = [f'<ph x="{n}"/>' for n in range(count)]
+    assert messages(''.join(linked), ''.join(reversed(linked)), '--only', 'matched') == kept
+    assert len(messages('<ph/>' * count, '<hi/>' * count, '--only', 'mismatched')) == 2 * count + 1
+    assert messages('a' * 20 * count, '', '--find', 'a' * 50_000 + 'b') == hidden
+    assert messages('q\u0301' * 5 * count + 'q', '', '--find', 'q') == kept
+    assert messages('a' + '\u0301\u0323' * 5 * count, '', '--find', 'a') == hidden
+    assert messages('a' + ' ' * 20 * count + 'b', '', '--find', 'a b') == kept
+
+
 def check_unfinished_download():
     document = random_memory(1_000).removesuffix('</body></tmx>') + '\0' * 40_000_000
     assert run(document, 'check', exit_code=1)[1].count('\n') == 3
@@ -124,4 +166,6 @@ def check_unfinished_download():
 check_tsv()
 check_columns()
 check_extremes()
+check_search()
+check_extreme_choices()
 check_unfinished_download()
