@@ -132,43 +132,49 @@ fn check(name: Str, file: Source) -> u8 {
 fn show(name: Str, file: Source, languages: Languages, style: Layout, wanted: Selection) -> u8 {
   claim if succeeds { is_checked(name, file, result) }
 
-  // After the titles, it prints the row of each unit that's read and kept, once, and nothing else.
-  claim before Stdout.write(_) { Stdout.write.calls.size == kept_count(wanted, languages) }
+  // After the titles, it writes once for each unit that's read: its row if it's kept, or nothing.
+  claim before Stdout.write(_) { Stdout.write.calls.size == tmx.read_unit.calls.size }
   claim before Stdout.write(data) {
     if tmx.read_unit never called {
       data == style.titles(languages)
     } else {
       last tmx.read_unit returned unit
-        and wanted.keeps(unit, languages)
-        and data == style.lines(layout.row_of(unit, languages))
+        and if wanted.keeps(unit, languages) {
+          data == style.lines(layout.row_of(unit, languages))
+        } else {
+          data == ""
+        }
     }
   }
 
-  claim if succeeds { Stdout.write.calls.size == 1 + kept_count(wanted, languages) }
+  claim if succeeds {
+    after tmx.read_unit returned _ { Stdout.write called }
+  }
 
-  var summary = tmx.Summary {}, shown_count = 0, unmatched = List<Problem>()
+  var summary = tmx.Summary {}, shown = Tally {}
   io.with_stdout(add => {
     add(style.titles(languages))
-    summary = tmx.read(file, unit => if wanted.keeps(unit, languages) {
-      add(style.lines(layout.row_of(unit, languages)))
-      shown_count += 1
-      unmatched.append(wanted.warnings(unit, languages))
+    summary = tmx.read(file, unit => {
+      is_kept = wanted.keeps(unit, languages)
+      if is_kept { shown.add_unit(wanted.warnings(unit, languages)) }
+      add(if is_kept { style.lines(layout.row_of(unit, languages)) } else { "" })
     })
   })
 
-  code = report(name, file, summary.problems + unmatched)
-  complaint = absent_languages(summary, languages)
-  if complaint is some(text) { io.print_error(escape("tmx: {text}")) }
-  if wanted.has_conditions() {
-    io.print_error(escape("tmx: {count_line(shown_count, summary)}"))
-  }
-
-  // An error in the file may be why a language wasn't found.
-  if complaint is none or code == 1 { code } else { 2 }
+  code = report_all(name, file, summary, languages, shown.warnings)
+  if wanted.has_conditions() { report_count(shown.unit_count, summary) }
+  code
 }
 
-spec fn kept_count(wanted: Selection, languages: Languages) -> Int {
-  tmx.read_unit.calls.count(call => call.result is some(unit) and wanted.keeps(unit, languages))
+// The units that have been printed.
+type Tally { unit_count: Int = 0, warnings: List<Problem> = [] }
+  claim are_warnings(@warnings)
+
+fn Tally.add_unit(edit self, take warnings: List<Problem>) {
+  proved require are_warnings(warnings)
+
+  @unit_count += 1
+  @warnings.append(warnings)
 }
 
 fn choose_units(options: ShowOptions) -> Selection {
@@ -176,15 +182,6 @@ fn choose_units(options: ShowOptions) -> Selection {
   Selection {
     search: options.find.map(typed => Search { phrase: Phrase(typed.text()), language }),
     state: options.only,
-  }
-}
-
-fn count_line(shown_count: Int, summary: tmx.Summary) -> Text {
-  count = "{shown_count} of {summary.unit_count} units shown"
-  if summary.stopped_early {
-    "{count}; reading stopped early, so this covers only what was read"
-  } else {
-    count
   }
 }
 
@@ -228,4 +225,42 @@ fn report(name: Str, file: Source, found: [Problem]) -> u8 {
   }
 
   problems.exit_code(found)
+}
+
+// Reports what `show` found, and returns its exit code.
+fn report_all(
+  name: Str,
+  file: Source,
+  summary: tmx.Summary,
+  languages: Languages,
+  warnings: [Problem],
+) -> u8 {
+  proved require are_warnings(warnings)
+  claim every problem in summary.problems {
+    is_shown(description(problem, file.text), problem.ending, name)
+  }
+
+  claim every problem in warnings {
+    is_shown(description(problem, file.text), problem.ending, name)
+  }
+
+  // The options' warnings make no difference to the exit code.
+  spec own_code = problems.exit_code(summary.problems)
+  claim result
+    == if own_code == 1 or absent_languages(summary, languages) is none { own_code } else { 2 }
+
+  code = report(name, file, summary.problems + warnings)
+  complaint = absent_languages(summary, languages) else return code
+  io.print_error(escape("tmx: {complaint}"))
+  if code == 1 { 1 } else { 2 }  // An error in the file may be why a language wasn't found.
+}
+
+fn report_count(shown_count: Int, summary: tmx.Summary) {
+  caveat = if summary.stopped_early {
+    "; reading stopped early, so this covers only what was read"
+  } else {
+    ""
+  }
+
+  io.print_error(escape("tmx: {shown_count} of {summary.unit_count} units shown{caveat}"))
 }

@@ -6,15 +6,23 @@ pub type Phrase { key: Text }
 pub fn Phrase.new(typed: Str) -> Phrase { Phrase { key: search_key(typed) } }
 
 pub fn Phrase.is_in(self, text: Str) -> Bool {
+  claim result == any at: Int { is_match(search_key(text), @key, at) }
+
   key = search_key(text)
   var start = 0
   while key.bytes[start..].find_bytes(@key) is some(skipped) {
+    invariant every at in 0..start { not is_match(key, @key, at) }
+
     // An accent that has no composed form is still part of the letter before it.
     if not starts_with_accent(key.bytes[start + skipped + @key.size..]) { return true }
     start += skipped + 1
   }
 
   false
+}
+
+spec fn is_match(key: Str, phrase: Str, at: Int) -> Bool {
+  appears_at(key, phrase, at) and not starts_with_accent(key.bytes[at + phrase.size..])
 }
 
 // The one spelling of all the texts that a search takes for the same.

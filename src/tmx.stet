@@ -173,6 +173,7 @@ fn read_body<E>(edit reader: Reader, edit summary: Summary, handle: fn(Unit) fai
 
   while next_child(edit reader, "body", ["tu"]) is some(tag) {
     invariant reader.seen.open.is_level_with(old reader.seen.open)
+    invariant are_reported(reader.problems)
     invariant are_read(
       elements_named(reader.seen.children(), "tu"),
       old summary.unit_count,
