@@ -1,10 +1,9 @@
 # Notes
 
 ## Open questions about the spec
-- **What counts as an accent.** Some accented letters have no composed form, such as Yoruba `ẹ́` or a
-  stressed Russian `а́`. Their accents count too, so a phrase is never found just before a combining
-  mark that Unicode calls a diacritic. A vowel sign or a virama isn't taken for one, so `कर` finds
-  `करें` and `कर्म`. The alternative is to find only whole syllables.
+- **Odd characters in a code.** The ticket has a code printed whole, but a raw line break, tab, control
+  character, `⟦` or `⟧` in one would break rule 3, 4 or 6. So these are spelled out as they are in the
+  text, inside the marker: `⟦1/=a⟦\n⟧b⟧`. The alternative is a second notation, with no inner brackets.
 
 ## Rules that must always hold
 1. Markers that correspond have the same label in both languages, in whatever order they come, and
@@ -19,6 +18,10 @@
    them, with its own number, in file order. They hide no problem, and never change the exit code.
 8. Every unit is in exactly one state, and swapping LEFT and RIGHT never changes it.
 9. Adding, moving or removing markers never changes whether a phrase is found.
+10. With `--codes`, each code is printed in the marker that it came from, on its own side. Without it,
+    no code is printed.
+11. `--codes` never changes which units are printed, standard error or the exit code. Codes aren't
+    searched, and play no part in labels or states.
 
 ## Other rules that a user would notice
 - Language tags ignore case and are printed in lower case. Otherwise they match exactly, so `en`
@@ -50,10 +53,14 @@
   warning. So they do if it says ASCII and they aren't.
 - CR LF and CR in the file become LF, as XML requires. `&#13;` stays a CR.
 - Without `--width`, lines are as wide as the terminal, or 100 columns if there's none or it has
-  fewer than 20. A marker that's wider than its column is split, as `⟦missing⟧` is at 20.
+  fewer than 20. A marker that's wider than its column is split, as `⟦missing⟧` is at 20, and the rest
+  of it wraps as text does. One that fits is kept whole, even if its code has a space or a line break.
 - A `tuid` or a language tag is never split, so its heading or title may be wider than the line.
 - `--find` searches the text of the two passages, or of the one that `--in` names, without markers.
   It ignores case by full folding, counts accents, and takes any run of white space for any other.
+- An accent counts even if it has no composed form, as in a stressed Russian `а́`, so a phrase is never
+  found just before a combining mark that Unicode calls a diacritic. A vowel sign or a virama isn't
+  taken for one, so `कर` finds `करें` and `कर्म`.
 - The argument after `--find` is the phrase, even if it starts with a dash.
 - White space is what Unicode calls White_Space, in a phrase and in a passage. A zero-width space
   isn't. Case is folded alike in every language, so Turkish `İ` is an `i` with an accent.
@@ -66,3 +73,6 @@
   unless it lacks its partner. The warning comes after any other problem at the same place.
 - With `--find` or `--only`, the count is the last line of standard error, in plain digits. After a
   stop it says that it covers only what was read. There's none if input or output fails.
+- A code is the text directly inside its `bpt`, `ept`, `ph`, `ut` or `it`. What stands before and after
+  a `sub` is joined. Any other element in a code is an error, and is left out whole in the same way.
+- A code that's only white space isn't empty, so `--codes` prints it.
