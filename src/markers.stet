@@ -21,6 +21,7 @@ pub data Marker {
   x: Number? = none,   // A closer has none, and goes by its opener's.
   position: Size = 0,  // How many bytes of the segment's text come before it.
   offset: Size = 0,    // Where its element is in the file.
+  code: Text = "",     // Its native code, without any subflow. A <hi> has none.
   has_subflow: Bool = false,
 }
 

@@ -12,6 +12,7 @@ pub spec data Inline {
   offset: Int,
   i: List<u8>? = none,
   x: List<u8>? = none,
+  code: List<u8> = [],
   has_subflow: Bool = false,
 }
 
@@ -38,14 +39,20 @@ pub spec fn holds_native_code(tag: Tag) -> Bool { tag.name is "bpt" | "ept" | "i
 spec fn native_marker(element: Element) -> Inline {
   tag = element.tag
   (offset, i, x) = (tag.offset, number_in(tag, "i"), number_in(tag, "x"))
+  code = code_in(element.children)
   has_subflow = element.children.any(child => is_named(child, "sub"))
   match (tag.name, tag.attributes.get("pos")) {
-    ("bpt", _) => Inline { role: :opener, offset, i, x, has_subflow }
-    ("ept", _) => Inline { role: :closer, offset, i, has_subflow }
-    ("it", some("begin")) => Inline { role: :isolated_opener, offset, x, has_subflow }
-    ("it", some("end")) => Inline { role: :isolated_closer, offset, x, has_subflow }
-    else => Inline { role: :standalone, offset, x, has_subflow }
+    ("bpt", _) => Inline { role: :opener, offset, i, x, code, has_subflow }
+    ("ept", _) => Inline { role: :closer, offset, i, code, has_subflow }
+    ("it", some("begin")) => Inline { role: :isolated_opener, offset, x, code, has_subflow }
+    ("it", some("end")) => Inline { role: :isolated_closer, offset, x, code, has_subflow }
+    else => Inline { role: :standalone, offset, x, code, has_subflow }
   }
+}
+
+// A code is the element's own text. That of a <sub>, or of any other child, is left out.
+pub spec fn code_in(children: [Node]) -> [u8] {
+  children.flat_map(child => if child is :text(text) { text } else { [] })
 }
 
 pub spec fn opening(tag: Tag) -> [Piece] {

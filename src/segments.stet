@@ -1,6 +1,6 @@
 // Reads a <seg>: its text, and the inline markers in it.
 import ./markers { Marker, Number, PairId, Role }
-import ./meaning { Inline, Piece, is_named, number_in, pieces_in, pieces_of }
+import ./meaning { Inline, Piece, code_in, is_named, number_in, pieces_in, pieces_of }
 import ./problems { error, keeps, unsupported, warning }
 import ./tree { Element, Node, Open }
 import ./xml { Tag }
@@ -36,6 +36,7 @@ spec fn inline_of(marker: Marker) -> Inline {
     offset: marker.offset,
     i: if marker.pair is :i(i) { some(i.bytes) } else { none },
     x: if marker.x is some(x) { some(x.bytes) } else { none },
+    code: marker.code.bytes,
     has_subflow: marker.has_subflow,
   }
 }
@@ -133,10 +134,14 @@ fn read_inline(edit reader: xml.Reader, tag: Tag, edit segment: Segment) -> Wrap
   i = if tag.name is "bpt" | "ept" { read_number(edit reader, tag, "i") } else { none }
   x = if role == :closer { none } else { read_number(edit reader, tag, "x") }
   pair: PairId = if i is some(number) { :i(number) } else { :element(tag.offset) }
-  is_highlight = tag.name == "hi"
-  has_subflow = not is_highlight and skip_native_code(edit reader, tag)
-  segment.add_marker(Marker { role, pair, x, offset: tag.offset, has_subflow })
-  if is_highlight { :highlight(tag.offset) } else { none }
+  if tag.name == "hi" {
+    segment.add_marker(Marker { role, pair, x, offset: tag.offset })
+    return :highlight(tag.offset)
+  }
+
+  (code, has_subflow) = read_native_code(edit reader, tag)
+  segment.add_marker(Marker { role, pair, x, offset: tag.offset, code, has_subflow })
+  none
 }
 
 fn role_of(edit reader: xml.Reader, tag: Tag) -> Role? {
@@ -176,30 +181,35 @@ fn read_number(edit reader: xml.Reader, tag: Tag, name: Str) -> Number? {
   if significant.is_empty() { "0" } else { significant }
 }
 
-// Returns whether the code held a subflow.
-fn skip_native_code(edit reader: xml.Reader, marker: Tag) -> Bool {
+// Returns the code, and whether it held a subflow.
+fn read_native_code(edit reader: xml.Reader, marker: Tag) -> (Text, Bool) {
   proved require reader.seen.is_at_start_of(marker)
   claim keeps(old reader.problems, reader.problems)
   claim if succeeds {
     reader.seen.has_closed(old reader.seen)
       and reader.seen.closed is some(element)
-      and result == element.children.any(child => is_named(child, "sub"))
+      and result.0 == code_in(element.children)
+      and result.1 == element.children.any(child => is_named(child, "sub"))
   }
 
-  var has_subflow = false
+  var code = "", has_subflow = false
   loop {
     invariant reader.seen.open.is_level_with(old reader.seen.open)
+    invariant code == code_in(reader.seen.children())
     invariant has_subflow == reader.seen.children().any(child => is_named(child, "sub"))
 
-    content = reader.next() else return has_subflow
-    :element(tag) = content else continue
-    if tag.name == "sub" {
-      has_subflow = true
-      message = "the subflow in <sub> is neither checked nor printed"
-      reader.report(unsupported(tag.offset, message))
-      reader.skip_element()
-    } else {
-      reader.reject(tag, marker.name)
+    match take reader.next() {
+      // Most codes are one run of text, which is kept without being copied.
+      some(:text(text, _)) => if code.is_empty() { code = text } else { code.add(text) }
+      some(:element(tag)) => if tag.name == "sub" {
+        has_subflow = true
+        message = "the subflow in <sub> is neither checked nor printed"
+        reader.report(unsupported(tag.offset, message))
+        reader.skip_element()
+      } else {
+        reader.reject(tag, marker.name)
+      }
+      none => return (code, has_subflow)
     }
   }
 }

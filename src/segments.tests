@@ -15,8 +15,8 @@ test "text keeps its spaces, and native codes aren't part of it" {
   expect found == []
   expect segment.text == " a  é  "
   expect segment.markers == [
-    Marker { role: :opener, pair: :i("1"), x: "2", position: 4, offset: 10 },
-    Marker { role: :closer, pair: :i("1"), position: 7, offset: 52 },
+    Marker { role: :opener, pair: :i("1"), x: "2", position: 4, offset: 10, code: "<b>" },
+    Marker { role: :closer, pair: :i("1"), position: 7, offset: 52, code: "</b>" },
   ]
 }
 
@@ -69,4 +69,17 @@ test problems_in {
   `<ph x="a"/>`                       => `2:2: warning: x="a" should be a number`
   `<ph x=""/>`                        => `2:2: warning: x="" should be a number`
   "<ph><hi/></ph>"                    => "2:6: error: <hi> isn't allowed in <ph>"
+}
+
+fn codes_in(content: Str) -> List<Text> { parse(content).0.markers.map(marker => copy marker.code) }
+
+test codes_in {
+  "<ph>a</ph><ut>b</ut><it pos='end'>c</it><it>d</it>" => ["a", "b", "c", "d"]
+  "<ph/><ph></ph><ph> </ph>"                           => ["", "", " "]
+  "<hi>a<ph>b</ph>c</hi>"                              => ["", "b", ""]
+  "<ph> &lt;a&#9;&amp;amp;\r\n</ph>"                   => [" <a\t&amp;\n"]
+  "<ph>a<!-- b --><![CDATA[<&c;>]]><?d?>e</ph>"        => ["a<&c;>e"]
+  "<ph>&nbsp;</ph>"                                    => ["&nbsp;"]
+  "<ph>a<sub>b<ph>c</ph></sub>d<sub/>e</ph>"           => ["ade"]
+  "<ph>a<b>c</b>d</ph>"                                => ["ad"]
 }
