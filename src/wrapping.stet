@@ -27,7 +27,7 @@ pub fn wrap(passage: Str, width: Int) -> List<Str> {
 // A line ends at the text's own line break. If it's full before that, it ends after its last space
 // or wide character, or else outside any ⟦…⟧, or else anywhere. It has at least one grapheme.
 fn first_line_size(text: Str, width: Int) -> Int {
-  var size = 0, used_width = 0, is_in_brackets = false
+  var size = 0, used_width = 0, depth = 0
   var after_word: Int? = none, outside_brackets: Int? = none
   for grapheme in unicode.graphemes(text) {
     grapheme_width = unicode.display_width(grapheme)
@@ -35,9 +35,11 @@ fn first_line_size(text: Str, width: Int) -> Int {
     if used_width > width and size > 0 { return after_word else outside_brackets else size }
 
     size += grapheme.size
-    if grapheme.contains("⟦") { is_in_brackets = true }
-    if grapheme.contains("⟧") { is_in_brackets = false }
-    if is_in_brackets { continue }
+
+    // Brackets nest where a marker's code has an escape. A line may begin inside a split marker.
+    if grapheme.contains("⟦") { depth += 1 }
+    if grapheme.contains("⟧") and depth > 0 { depth -= 1 }
+    if depth > 0 { continue }
     if text[..size].ends_with(`⟦\n⟧`) { return size }
 
     outside_brackets = size

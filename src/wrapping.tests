@@ -11,6 +11,18 @@ test wrap {
   "日本", 1              => ["日", "本"]
 }
 
+test "a marker is kept whole, whatever its code holds" {
+  marker = "⟦1={each("a b c", "日本語", `⟦\n⟧a`, `⟦\t⟧ a`, `⟦\u27E7⟧ `)}⟧"
+  width = unicode.display_width(marker)
+  expect wrap("a{marker}", width) == ["a", marker]
+  expect wrap("{marker}a", width + 1) == ["{marker}a"]
+}
+
+test "what follows a split marker wraps as usual" {
+  expect wrap(`⟦1=abc⟦\t⟧de⟧f⟦2=g h⟧`, 8) == [`⟦1=abc⟦\`, "t⟧de⟧f", "⟦2=g h⟧"]
+  expect wrap(`⟦1=abcde⟦\t⟧⟧ fghi`, 8) == ["⟦1=abcde", `⟦\t⟧⟧ `, "fghi"]
+}
+
 table Piece | text: Str {
   letter    | "a"
   space     | " "
@@ -22,9 +34,23 @@ table Piece | text: Str {
 }
 
 type Width = Int where 5 <= it <= 12
+type WideWidth = Int where 12 <= it <= 24
 
 test "lines fit, and no marker that fits is split" (pieces: List<Piece>, width: Width) {
   for line in wrap(pieces.map(piece => piece.text).join(""), width) {
+    expect unicode.display_width(line) <= width
+    expect line.count("⟦") == line.count("⟧")
+  }
+}
+
+test "no marker that fits is split at an escape in its code" (
+  before: List<Piece>,
+  after: List<Piece>,
+  width: WideWidth,
+) {
+  marker = `⟦1=⟦\n⟧ 日a⟧`
+  (start, end) = (before.map(piece => piece.text).join(""), after.map(piece => piece.text).join(""))
+  for line in wrap("{start}{marker}{end}{marker}", width) {
     expect unicode.display_width(line) <= width
     expect line.count("⟦") == line.count("⟧")
   }
