@@ -27,34 +27,34 @@ pub type Layout = columns(Width) | tab_separated
 
 const divider = " │ "
 
-spec fn shows(cell: Text?, unit: Unit, language: Str, side: Side) -> Bool {
+spec fn shows(cell: Text?, unit: Unit, language: Str, side: Side, with_codes: Bool) -> Bool {
   match unit.passages.get(language) {
-    some(segment) => cell is some(text) and text == notation.passage(segment, side)
+    some(segment) => cell is some(text) and text == notation.passage(segment, side, with_codes)
     none => cell is none
   }
 }
 
 // A row is made from one unit alone, so a gap in one can't move the passages of another.
-pub fn row_of(unit: Unit, languages: Languages) -> Row {
+pub fn row_of(unit: Unit, languages: Languages, with_codes: Bool) -> Row {
   claim result.number == unit.number
   claim match unit.id {
     some(id) => result.id is some(printed) and reads_as(printed, plain(id))
     none => result.id is none
   }
 
-  claim shows(result.left, unit, languages.left, :left)
-  claim shows(result.right, unit, languages.right, :right)
+  claim shows(result.left, unit, languages.left, :left, with_codes)
+  claim shows(result.right, unit, languages.right, :right, with_codes)
 
   Row {
     number: unit.number,
     id: unit.id.map(id => escape(id)),
-    left: printed_passage(unit, languages.left, :left),
-    right: printed_passage(unit, languages.right, :right),
+    left: printed_passage(unit, languages.left, :left, with_codes),
+    right: printed_passage(unit, languages.right, :right, with_codes),
   }
 }
 
-fn printed_passage(unit: Unit, language: Str, side: Side) -> Text? {
-  notation.passage(try unit.passages.get(language), side)
+fn printed_passage(unit: Unit, language: Str, side: Side, with_codes: Bool) -> Text? {
+  notation.passage(try unit.passages.get(language), side, with_codes)
 }
 
 pub fn Layout.titles(self, languages: Languages) -> Text {

@@ -24,6 +24,7 @@ data ShowOptions {
   right: Text,
   width: Width?,       // the width of a line (default: the terminal's, or 100)
   tsv: Bool,           // print each unit as one line of tab-separated fields
+  codes: Bool,         // print each marker's native code in it
   find: cli.AnyText?,  // keep only the units whose text has this phrase
   language: Text?,     // search only this passage, which is LEFT or RIGHT
   only: State?,        // keep only the units in this state
@@ -106,6 +107,7 @@ fn run(command: Command) -> u8 {
         load(input.path()),
         languages,
         choose_layout(options),
+        options.codes,
         choose_units(options),
       )
     }
@@ -129,7 +131,14 @@ fn check(name: Str, file: Source) -> u8 {
   code
 }
 
-fn show(name: Str, file: Source, languages: Languages, style: Layout, wanted: Selection) -> u8 {
+fn show(
+  name: Str,
+  file: Source,
+  languages: Languages,
+  style: Layout,
+  with_codes: Bool,
+  wanted: Selection,
+) -> u8 {
   claim if succeeds { is_checked(name, file, result) }
 
   // After the titles, it writes once for each unit that's read: its row if it's kept, or nothing.
@@ -140,7 +149,7 @@ fn show(name: Str, file: Source, languages: Languages, style: Layout, wanted: Se
     } else {
       last tmx.read_unit returned unit
         and if wanted.keeps(unit, languages) {
-          data == style.lines(layout.row_of(unit, languages))
+          data == style.lines(layout.row_of(unit, languages, with_codes))
         } else {
           data == ""
         }
@@ -157,7 +166,7 @@ fn show(name: Str, file: Source, languages: Languages, style: Layout, wanted: Se
     summary = tmx.read(file, unit => {
       is_kept = wanted.keeps(unit, languages)
       if is_kept { shown.add_unit(wanted.warnings(unit, languages)) }
-      add(if is_kept { style.lines(layout.row_of(unit, languages)) } else { "" })
+      add(if is_kept { style.lines(layout.row_of(unit, languages, with_codes)) } else { "" })
     })
   })
 

@@ -59,7 +59,7 @@ pub spec fn items_of(segment: Segment, marker_labels: [Label]) -> [Item] {
 }
 
 // Returns the segment's text with each marker in its place.
-pub fn passage(segment: Segment, side: Side) -> Text {
+pub fn passage(segment: Segment, side: Side, with_codes: Bool) -> Text {
   claim reads_as(result, items_of(segment, label_markers(segment.markers, side)))
   claim is_inert(result)
 
@@ -77,7 +77,8 @@ pub fn passage(segment: Segment, side: Side) -> Text {
     position = marker.position
     is_unpaired = marker.role is :opener | :closer and partners[at] is none
     prove is_unpaired == lacks_partner(segment.markers, at)
-    printed.add_marker(marker.role, marker_labels[at], is_unpaired)
+    code: Str = if with_codes { marker.code } else { "" }
+    printed.add_marker(marker.role, marker_labels[at], is_unpaired, code)
     if marker.has_subflow { printed.add_omission() }
   }
 
@@ -139,7 +140,8 @@ pub spec fn items_in(ending: Ending?) -> [Item] {
   [note(marker_form(last.role, spelling(last.label), false))] + plain(last.text)
 }
 
-// Escapes all of a message but its ending's marker, which is printed as it is in its passage.
+// Escapes all of a message but its ending's marker, which is printed as it is in its passage,
+// though never with its code.
 pub fn message(start: Str, ending: Ending?) -> Text {
   claim reads_as(result, plain(start) + items_in(ending))
   claim is_inert(result)
@@ -147,7 +149,7 @@ pub fn message(start: Str, ending: Ending?) -> Text {
   var printed = Printed.new()
   printed.add_text(start)
   if ending is some(last) {
-    printed.add_marker(last.role, last.label, false)
+    printed.add_marker(last.role, last.label, false, code: "")
     printed.add_text(last.text)
   }
 
@@ -191,27 +193,33 @@ fn Printed.add_char(edit self, char: Char) {
   @items = proof_only(@items + items)
 }
 
-fn Printed.add_marker(edit self, role: Role, label: Label, is_unpaired: Bool) {
+fn Printed.add_marker(edit self, role: Role, label: Label, is_unpaired: Bool, code: Str) {
   spec items = [note(marker_form(role, spelling(label), is_unpaired))]
   claim @items == old @items + items
 
   proof marker_is_a_note(role, label, is_unpaired)
-  @add(marker_text(role, label.printed(), is_unpaired), proof_only(items))
+  @add(marker_text(role, label.printed(), is_unpaired, code_suffix(code)), proof_only(items))
 }
 
 fn Printed.add_omission(edit self) {
   @add("⟦subflow omitted⟧", proof_only([note("subflow omitted")]))
 }
 
-fn marker_text(role: Role, label: Str, is_unpaired: Bool) -> Text {
-  claim result == "⟦".bytes + marker_form(role, label, is_unpaired) + "⟧"
+// A code is escaped as text is, so it can't end its marker early or reach the terminal as a
+// command.
+fn code_suffix(code: Str) -> Text {
+  if code.is_empty() { "" } else { "=" + escape(code) }
+}
+
+fn marker_text(role: Role, label: Str, is_unpaired: Bool, suffix: Str) -> Text {
+  claim result == "⟦".bytes + marker_form(role, label, is_unpaired) + suffix + "⟧"
 
   match role {
-    :opener => if is_unpaired { "⟦{label} unclosed⟧" } else { "⟦{label}⟧" }
-    :closer => if is_unpaired { "⟦/{label} unopened⟧" } else { "⟦/{label}⟧" }
-    :standalone => "⟦{label}/⟧"
-    :isolated_opener => "⟦{label}…⟧"
-    :isolated_closer => "⟦…/{label}⟧"
+    :opener => if is_unpaired { "⟦{label} unclosed{suffix}⟧" } else { "⟦{label}{suffix}⟧" }
+    :closer => if is_unpaired { "⟦/{label} unopened{suffix}⟧" } else { "⟦/{label}{suffix}⟧" }
+    :standalone => "⟦{label}/{suffix}⟧"
+    :isolated_opener => "⟦{label}…{suffix}⟧"
+    :isolated_closer => "⟦…/{label}{suffix}⟧"
   }
 }
 

@@ -1,11 +1,11 @@
 import ./source
 import ./xml
 
-fn printed(content: Str, side: Side) -> Text {
+fn printed(content: Str, side: Side, with_codes: Bool = false) -> Text {
   file = source.decode("<seg>{content}</seg>".bytes)
   var reader = xml.Reader(file)
   _ = reader.read_root()
-  passage(segments.read_segment(edit reader), side)
+  passage(segments.read_segment(edit reader), side, with_codes)
 }
 
 test "labels follow x when a translation reorders its pairs and reuses their i" {
@@ -63,4 +63,16 @@ test "escaped text is safe to print, and nothing of it is lost" (before: Text, c
 
 test "markers keep their places between wide characters, and next to each other" {
   expect printed(`é<ph x="1"/>日<hi x="2"></hi>😀<ph x="3"/>`, :left) == "é⟦1/⟧日⟦2⟧⟦/2⟧😀⟦3/⟧"
+}
+
+fn coded(content: Str) -> Text { printed(content, :left, with_codes: true) }
+
+test coded {
+  "<ph x='1'>  </ph>"               => "⟦1/=  ⟧"
+  "<ph x='a=b'>=c</ph>"             => "⟦a%3Db/==c⟧"
+  `<ph x="1">\n</ph>`               => `⟦1/=\n⟧`
+  "<ph x='1'>a\n\tb&#13;</ph>"      => `⟦1/=a⟦\n⟧⟦\t⟧b⟦\r⟧⟧`
+  "<ph x='1'>⟧a⟦2/</ph>"            => `⟦1/=⟦\u27E7⟧a⟦\u27E6⟧2/⟧`
+  "<ph x='1'>\u{9b}2J\u{202e}</ph>" => `⟦1/=⟦\u009B⟧2J⟦\u202E⟧⟧`
+  "<bpt i='1'/><ept i='1'>b</ept>"  => "⟦L#1⟧⟦/L#1=b⟧"
 }
