@@ -9,6 +9,7 @@ table Piece | text: Str {
   accent    | "e\u{301}"
   marker    | "⟦/12⟧"
   newline   | `⟦\n⟧`
+  coded     | `⟦1=" │ "⟦\n⟧日⟧`
 }
 
 type NarrowWidth = Int where 20 <= it <= 45

@@ -127,10 +127,10 @@ test "a missing language hides neither a problem nor an error's exit code" with 
 
 test "nothing in a file reaches the terminal as a control character" with scenarios {
   attack = "\u{9b}2J\u{1b}[2J\u{202e}"
-  content = "{attack}<ph x='{attack}'/><bpt i='{attack}'/>"
+  content = "{attack}<ph x='{attack}'/><bpt i='{attack}'/><ph>{attack}</ph>"
   input = memory("<tu tuid='{attack}'>{variant("en", content)}{variant(attack, "")}</tu>")
   with_tool(() => {
-    result = run_command(each("check -", "show - en fr"), input)
+    result = run_command(each("check -", "show - en fr", "show - en fr --codes"), input)
     printed = result.stdout + result.stderr
     expect printed.char_list().all(char => char == '\n' or not char.is_unsafe_to_print())
   })
@@ -165,7 +165,13 @@ test "--tsv prints each unit on one line" with scenarios {
 // A model of the spec. It has few values of each kind, so that they often meet.
 type Number = Int where 1 <= it <= 3
 type Language = en | fr | de
-type Token = words(Words) | bpt(i: Number, x: Number) | ept(i: Number) | ph(x: Number)
+
+type Token =
+  | words(Words)
+  | bpt(i: Number, x: Number, Code)
+  | ept(i: Number, Code)
+  | ph(x: Number, Code)
+
 data ModelVariant { language: Language, tokens: List<Token> }
 
 table Words | written: Str          | printed: Str {
@@ -175,30 +181,44 @@ table Words | written: Str          | printed: Str {
   controls  | "\t\r\n"              | `⟦\t⟧⟦\n⟧`
 }
 
+// `printed` is what --codes adds to the marker.
+table Code | written: Str        | printed: Str {
+  empty    | ""                  | ""
+  tag      | "&lt;b>"            | "=<b>"
+  format   | "%s"                | "=%s"
+  spaced   | " a <![CDATA[&]]> " | "= a & "
+  controls | "\t⟧\r\n"           | `=⟦\t⟧⟦\u27E7⟧⟦\n⟧`
+}
+
 fn Token.written(self) -> Text {
   match self {
     :words(words) => words.written
-    :bpt(i, x) => "<bpt i='{i}' x='{x}'>&lt;b></bpt>"
-    :ept(i) => "<ept i='{i}'>&lt;/b></ept>"
-    :ph(x) => "<ph x='{x}'>%s</ph>"
+    :bpt(i, x, code) => "<bpt i='{i}' x='{x}'>{code.written}</bpt>"
+    :ept(i, code) => "<ept i='{i}'>{code.written}</ept>"
+    :ph(x, code) => "<ph x='{x}'>{code.written}</ph>"
   }
 }
 
-fn Token.has_i(self, wanted: Int) -> Bool { (self is :bpt(i, _) | :ept(i)) and i == wanted }
+fn Token.has_i(self, wanted: Int) -> Bool { (self is :bpt(i, _, _) | :ept(i, _)) and i == wanted }
 
-fn model_passage(tokens: [Token]) -> Text {
+fn model_passage(tokens: [Token], with_codes: Bool) -> Text {
   var printed = ""
   for at, token in tokens {
+    suffix = match token {
+      :bpt(_, _, code) | :ept(_, code) | :ph(_, code) if with_codes => code.printed
+      else => ""
+    }
+
     printed.add(match token {
       :words(words) => "{words.printed}"
-      :ph(x) => "⟦{x}/⟧"
-      :bpt(i, x) => match tokens[at + 1..].first_where(later => later.has_i(i)) {
-        some(:ept(_)) => "⟦{x}⟧"
-        else => "⟦{x} unclosed⟧"
+      :ph(x, _) => "⟦{x}/{suffix}⟧"
+      :bpt(i, x, _) => match tokens[at + 1..].first_where(later => later.has_i(i)) {
+        some(:ept(_, _)) => "⟦{x}{suffix}⟧"
+        else => "⟦{x} unclosed{suffix}⟧"
       }
-      :ept(i) => match tokens[..at].last_where(earlier => earlier.has_i(i)) {
-        some(:bpt(_, x)) => "⟦/{x}⟧"
-        else => "⟦/? unopened⟧"
+      :ept(i, _) => match tokens[..at].last_where(earlier => earlier.has_i(i)) {
+        some(:bpt(_, x, _)) => "⟦/{x}{suffix}⟧"
+        else => "⟦/? unopened{suffix}⟧"
       }
     })
   }
@@ -206,26 +226,29 @@ fn model_passage(tokens: [Token]) -> Text {
   printed
 }
 
-fn model_cell(unit: [ModelVariant], language: Language) -> Text {
+fn model_cell(unit: [ModelVariant], language: Language, with_codes: Bool) -> Text {
   found = unit.first_where(each => each.language == language) else return "⟦missing⟧"
-  model_passage(found.tokens)
+  model_passage(found.tokens, with_codes)
 }
 
 test "show agrees with a plain model" (units: List<List<ModelVariant>>) with scenarios {
+  with_codes = each(false, true)
   var body = "", expected = "unit\ttuid\ten\tfr\n", unpaired_count = 0
   for at, unit in units {
     body.add("<tu>")
     for each in unit {
       body.add(variant(each.language.name, each.tokens.map(token => token.written()).join("")))
-      unpaired_count += model_passage(each.tokens).count(" un")
+      unpaired_count += model_passage(each.tokens, with_codes).count(" un")
     }
 
     body.add("</tu>")
-    expected.add("{at + 1}\t\t{model_cell(unit, :en)}\t{model_cell(unit, :fr)}\n")
+    (left, right) = (model_cell(unit, :en, with_codes), model_cell(unit, :fr, with_codes))
+    expected.add("{at + 1}\t\t{left}\t{right}\n")
   }
 
   with_tool(() => {
-    result = run_command("show - en fr --tsv", memory(body))
+    result =
+      run_command("show - en fr --tsv{if with_codes { " --codes" } else { "" }}", memory(body))
     expect result.stdout == expected
     expect result.stderr.count("it in its segment") == unpaired_count
     if unpaired_count > 0 { expect result.exit_code == 1 }
@@ -628,6 +651,10 @@ test "the options only leave out what a plain model does" (
     expect messages.filter(line => line.contains("no match")).join("\n") == warnings.join("\n")
     expect messages.filter(line => not line.contains("no match")).join("\n")
       == "{whole.stderr}tmx: {kept.size} of {units.size} units shown"
+
+    // --codes adds the one code that these markers have, and changes nothing else.
+    coded = run_command("show - en fr --tsv{options} --codes", memory(body))
+    expect CommandResult { ..coded, stdout: coded.stdout.replace("/=e⟧", "/⟧") } == picked
   })
 }
 
