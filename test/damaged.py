@@ -78,10 +78,23 @@ def check_unsupported(document, messages):
             sys.exit(f'{document} got no error, but expat says: {error}')
 
 
+def show(document, *options):
+    return subprocess.run([os.environ['PROGRAM'], 'show', '-', 'en', 'fr', '--tsv', *options],
+                          input=document, capture_output=True, timeout=60)
+
+
+def check_codes(document, plain):
+    """However a file is damaged, --codes changes nothing but what's in the markers."""
+    coded = show(document, '--codes')
+    assert (coded.returncode, coded.stderr) == (plain.returncode, plain.stderr), document
+    struck = re.sub(r'(⟦[^=⟦⟧]+)=(?:[^⟦⟧\t\n]|⟦\\\w+⟧)+⟧', r'\1⟧', coded.stdout.decode())
+    assert struck == plain.stdout.decode(), document
+
+
 def passes(document):
-    result = subprocess.run([os.environ['PROGRAM'], 'show', '-', 'en', 'fr', '--tsv'],
-                            input=document, capture_output=True, timeout=60)
+    result = show(document)
     assert result.returncode in (0, 1, 2, 3), (document, result.stderr)
+    check_codes(document, result)
     # The program takes this spelling of UTF-8 on purpose, and expat doesn't know it.
     document = document.replace(b'"UTF8"', b'"UTF-8"')
     if result.returncode == 3:

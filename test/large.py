@@ -82,10 +82,9 @@ def split_at_column(line, column):
     return line[:at], line[at:]
 
 
-def check_columns():
-    document = random_memory(3_000)
+def rejoined_columns(document, *options):
     units = []
-    for line in run(document, 'show', 'en', 'fr', '-w', '43')[0].split('\n')[1:-1]:
+    for line in run(document, 'show', 'en', 'fr', '-w', '43', *options)[0].split('\n')[1:-1]:
         if line.startswith('──'):
             units.append(['', ''])
             continue
@@ -93,6 +92,12 @@ def check_columns():
         assert rest.startswith(' │'), line
         for side, cell in enumerate([left.rstrip(' '), rest[3:]]):
             units[-1][side] += cell if cell == '⟦missing⟧' else cell[1:-1]
+    return units
+
+
+def check_columns():
+    document = random_memory(3_000)
+    units = rejoined_columns(document)
     assert [[plain_text(cell) for cell in unit] for unit in units] == list(expected_texts(document))
 
 
@@ -158,6 +163,43 @@ def check_extreme_choices():
     assert messages('a' + ' ' * 20 * count + 'b', '', '--find', 'a b') == kept
 
 
+def spelled_out(text):
+    names = {'\n': 'n', '\r': 'r', '\t': 't', '⟦': 'u27E6', '⟧': 'u27E7'}
+    return ''.join(f'⟦\\{names[char]}⟧' if char in names else char for char in text or '')
+
+
+def check_codes():
+    """A code may hold whatever a passage's text may."""
+    rng = random.Random(3)
+
+    def words():
+        return ''.join(rng.choices(WORDS, k=rng.randrange(5)))
+
+    def content():
+        return ''.join(f'<ph x="{x}">{words()}</ph>{words()}' for x in rng.sample(range(4), 3))
+
+    def expected(seg):
+        return ''.join(f'⟦{ph.get("x")}/{"=" if ph.text else ""}{spelled_out(ph.text)}⟧'
+                       + spelled_out(ph.tail) for ph in seg)
+
+    document = memory(''.join(f'<tu>{variant("en", content())}{variant("fr", content())}</tu>'
+                              for _ in range(5_000)))
+    units = [[expected(seg) for seg in unit.iter('seg')]
+             for unit in ElementTree.fromstring(document).iter('tu')]
+    output, _ = run(document, 'show', 'en', 'fr', '--tsv', '--codes')
+    assert [line.split('\t')[2:] for line in output.split('\n')[1:-1]] == units
+    assert rejoined_columns(document, '--codes') == units
+
+
+def check_extreme_codes():
+    """Each of these would take minutes if the work grew with the square of its size."""
+    count = 500_000
+    for piece in ['qqqq', 'q ', 'q\n', 'q⟦', 'q⟧', 'q<!---->']:
+        document = memory(f'<tu>{variant("en", f"<ph>{piece * count}</ph>")}</tu>')
+        output, _ = run(document, 'show', 'en', 'en', '--codes')
+        assert output.count('q') == 2 * count * piece.count('q')
+
+
 def check_unfinished_download():
     document = random_memory(1_000).removesuffix('</body></tmx>') + '\0' * 40_000_000
     assert run(document, 'check', exit_code=1)[1].count('\n') == 3
@@ -168,4 +210,6 @@ check_columns()
 check_extremes()
 check_search()
 check_extreme_choices()
+check_codes()
+check_extreme_codes()
 check_unfinished_download()
