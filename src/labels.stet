@@ -107,10 +107,11 @@ pub proof fn labels_print_differently(a: Label, b: Label) {
   if b is :linked(x) { url.decode_inverts_encode(x, false) }
 }
 
-// A label has no slash, backslash, space or bracket, so it can't imitate the rest of a marker.
+// A label has no slash, backslash, equals sign, space or bracket, so it can't imitate the rest of a
+// marker.
 pub proof fn labels_are_plain(label: Label) {
   claim spelling(label).size > 0
-  claim every byte in spelling(label) { '!' <= byte <= '~' and byte is not '/' | '\\' }
+  claim every byte in spelling(label) { '!' <= byte <= '~' and byte is not '/' | '\\' | '=' }
 
   if label is :linked(x) { url_coded_plain(x) }
 }

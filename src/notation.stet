@@ -22,16 +22,33 @@ spec fn marker_form(role: Role, label: [u8], is_unpaired: Bool) -> [u8] {
   }
 }
 
-spec fn marker_items(segment: Segment, marker_labels: [Label], at: Int) -> [Item] {
+// What a marker's code adds after its form.
+spec fn code_part(code: [u8]) -> [u8] {
+  if code.size == 0 { [] } else { "=".bytes + code }
+}
+
+spec fn marker_items(
+  segment: Segment,
+  marker_labels: [Label],
+  with_codes: Bool,
+  at: Int,
+) -> [Item] {
   require 0 <= at < segment.markers.size, marker_labels.size == segment.markers.size
 
   marker = segment.markers[at]
   form = marker_form(marker.role, spelling(marker_labels[at]), lacks_partner(segment.markers, at))
-  if marker.has_subflow { [note(form), note("subflow omitted")] } else { [note(form)] }
+  own = note(if with_codes { form + code_part(marker.code) } else { form })
+  if marker.has_subflow { [own, note("subflow omitted")] } else { [own] }
 }
 
 // The first `count` markers, among the first `size` bytes of the text.
-spec fn items_until(segment: Segment, marker_labels: [Label], count: Int, size: Int) -> [Item] {
+spec fn items_until(
+  segment: Segment,
+  marker_labels: [Label],
+  with_codes: Bool,
+  count: Int,
+  size: Int,
+) -> [Item] {
   require 0 <= count <= segment.markers.size, marker_labels.size == segment.markers.size
   require start_of_run(segment, count) <= size <= segment.text.size
   decreases count
@@ -39,8 +56,8 @@ spec fn items_until(segment: Segment, marker_labels: [Label], count: Int, size: 
   start = start_of_run(segment, count)
   run = plain(segment.text.bytes[start..size])
   if count == 0 { return run }
-  items_until(segment, marker_labels, count - 1, start)
-    + marker_items(segment, marker_labels, count - 1)
+  items_until(segment, marker_labels, with_codes, count - 1, start)
+    + marker_items(segment, marker_labels, with_codes, count - 1)
     + run
 }
 
@@ -51,16 +68,17 @@ spec fn start_of_run(segment: Segment, count: Int) -> Int {
   if count == 0 { 0 } else { segment.markers[count - 1].position }
 }
 
-// All of the text, and each marker once, in its place and with its own label.
-pub spec fn items_of(segment: Segment, marker_labels: [Label]) -> [Item] {
+// All of the text, and each marker once, in its place, with its own label and, if codes are asked
+// for, its own code.
+pub spec fn items_of(segment: Segment, marker_labels: [Label], with_codes: Bool) -> [Item] {
   require marker_labels.size == segment.markers.size
 
-  items_until(segment, marker_labels, segment.markers.size, segment.text.size)
+  items_until(segment, marker_labels, with_codes, segment.markers.size, segment.text.size)
 }
 
 // Returns the segment's text with each marker in its place.
 pub fn passage(segment: Segment, side: Side, with_codes: Bool) -> Text {
-  claim reads_as(result, items_of(segment, label_markers(segment.markers, side)))
+  claim reads_as(result, items_of(segment, label_markers(segment.markers, side), with_codes))
   claim is_inert(result)
 
   // No passage looks like the lack of one, even if an x is "missing".
@@ -71,7 +89,7 @@ pub fn passage(segment: Segment, side: Side, with_codes: Bool) -> Text {
   var printed = Printed.new(), position = 0
   for at, marker in segment.markers {
     invariant position == start_of_run(segment, at)
-    invariant printed.items == items_until(segment, marker_labels, at, position)
+    invariant printed.items == items_until(segment, marker_labels, with_codes, at, position)
 
     printed.add_text(segment.text[position..marker.position])
     position = marker.position
@@ -83,37 +101,41 @@ pub fn passage(segment: Segment, side: Side, with_codes: Bool) -> Text {
   }
 
   printed.add_text(segment.text[position..])
-  proof is_never_missing(segment, marker_labels)
+  proof is_never_missing(segment, marker_labels, with_codes)
   take printed.text
 }
 
 // Strike the markers out of a printed passage, and what's left is the segment's text.
-pub proof fn text_comes_through(segment: Segment, marker_labels: [Label]) {
+pub proof fn text_comes_through(segment: Segment, marker_labels: [Label], with_codes: Bool) {
   require marker_labels.size == segment.markers.size
-  claim text_in(items_of(segment, marker_labels)) == utf8_chars(segment.text)
+  claim text_in(items_of(segment, marker_labels, with_codes)) == utf8_chars(segment.text)
 
-  text_until(segment, marker_labels, segment.markers.size, segment.text.size)
+  text_until(segment, marker_labels, with_codes, segment.markers.size, segment.text.size)
 }
 
-// Two markers only look alike if they have the same label and the same role.
+// Two markers only look alike if they have the same label, the same role and the same code.
 pub proof fn markers_print_differently(
   a: Role,
   a_label: Label,
   is_a_unpaired: Bool,
+  a_code: Str,
   b: Role,
   b_label: Label,
   is_b_unpaired: Bool,
+  b_code: Str,
 ) {
   spec a_form = marker_form(a, spelling(a_label), is_a_unpaired)
   spec b_form = marker_form(b, spelling(b_label), is_b_unpaired)
-  claim if note(a_form) == note(b_form) { a == b and a_label == b_label }
-  claim if note(a_form) == note(b_form) and a is :opener | :closer {
-    is_a_unpaired == is_b_unpaired
-  }
+  spec look_alike = note(a_form + code_part(a_code)) == note(b_form + code_part(b_code))
+  claim if look_alike { a == b and a_label == b_label and a_code == b_code }
+  claim if look_alike and a is :opener | :closer { is_a_unpaired == is_b_unpaired }
 
-  marker_is_a_note(a, a_label, is_a_unpaired)
-  marker_is_a_note(b, b_label, is_b_unpaired)
-  utf8_back(a_form, b_form)
+  form_is_plain(a, a_label, is_a_unpaired)
+  form_is_plain(b, b_label, is_b_unpaired)
+  utf8_back(a_form + code_part(a_code), b_form + code_part(b_code))
+
+  // The first equals sign is where the code starts.
+  if look_alike { code_splits_off(a_form, a_code, b_form, b_code) }
 
   // Each form can be taken apart in only one way.
   form_reads_back(a, a_label, is_a_unpaired)
@@ -194,11 +216,12 @@ fn Printed.add_char(edit self, char: Char) {
 }
 
 fn Printed.add_marker(edit self, role: Role, label: Label, is_unpaired: Bool, code: Str) {
-  spec items = [note(marker_form(role, spelling(label), is_unpaired))]
+  spec items = [note(marker_form(role, spelling(label), is_unpaired) + code_part(code))]
   claim @items == old @items + items
 
-  proof marker_is_a_note(role, label, is_unpaired)
-  @add(marker_text(role, label.printed(), is_unpaired, code_suffix(code)), proof_only(items))
+  suffix = code_suffix(code)
+  proof marker_is_a_note(role, label, is_unpaired, suffix, code_part(code))
+  @add(marker_text(role, label.printed(), is_unpaired, suffix), proof_only(items))
 }
 
 fn Printed.add_omission(edit self) {
@@ -208,7 +231,9 @@ fn Printed.add_omission(edit self) {
 // A code is escaped as text is, so it can't end its marker early or reach the terminal as a
 // command.
 fn code_suffix(code: Str) -> Text {
-  if code.is_empty() { "" } else { "=" + escape(code) }
+  claim reads_as(result, plain(code_part(code))), is_inert(result)
+
+  if code.is_empty() { "" } else { escape("={code}") }
 }
 
 fn marker_text(role: Role, label: Str, is_unpaired: Bool, suffix: Str) -> Text {

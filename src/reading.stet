@@ -5,6 +5,7 @@ import ./safety
 part proofs/reading
 
 // A character is its code point. A note is what's between a pair of brackets, other than an escape.
+// It may have escapes in it, which stand for their characters there too.
 pub spec type Item = char(Int) | note(List<Int>)
 
 const opening = 0x27e6  // ⟦
@@ -15,23 +16,48 @@ pub spec fn reads_as(printed: [u8], items: [Item]) -> Bool {
   is_utf8(printed) and read_back(utf8_chars(printed)) == some(items)
 }
 
-// Returns none if a bracket has no partner.
+// Returns none if a bracket has no partner, or if a note holds another.
 spec fn read_back(printed: [Int]) -> [Item]? {
   decreases printed.size
 
-  first = printed.first() else return []
-  if first == closing { return none }
-  if first != opening { return [Item.char(first)] + (try read_back(printed[1..])) }
-  end = try printed.find_where(code => code == closing)
-  [read_brackets(printed[1..end])] + (try read_back(printed[end + 1..]))
+  if printed.size == 0 { return [] }
+  if printed.size > 1 and printed[0] == opening and printed[1] != '\\' {
+    (inside, size) = try read_note(printed[1..])
+    return [Item.note(inside)] + (try read_back(printed[1 + size..]))
+  }
+
+  (code, size) = try read_char(printed)
+  [Item.char(code)] + (try read_back(printed[size..]))
 }
 
-spec fn read_brackets(inside: [Int]) -> Item {
-  if inside.size < 2 or inside[0] != '\\' { return :note(inside) }
-  if inside == ['\\', 'n'] { return :char('\n') }
-  if inside == ['\\', 'r'] { return :char('\r') }
-  if inside == ['\\', 't'] { return :char('\t') }
-  if inside[1] == 'u' { :char(hex_value(inside[2..])) } else { :note(inside) }
+// Returns the characters before the bracket that closes a note, and the size up to just past it.
+spec fn read_note(printed: [Int]) -> ([Int], Int)? {
+  claim if result is some((_, size)) { 1 <= size <= printed.size }
+  decreases printed.size
+
+  if printed.first() == closing { return ([], 1) }
+  (code, size) = try read_char(printed)
+  (rest, rest_size) = try read_note(printed[size..])
+  ([code] + rest, size + rest_size)
+}
+
+// Returns the first character, which is itself or an escape, and the size that it's printed in.
+spec fn read_char(printed: [Int]) -> (Int, Int)? {
+  claim if result is some((_, size)) { 1 <= size <= printed.size }
+
+  first = try printed.first()
+  if first == closing { return none }
+  if first != opening { return (first, 1) }
+  end = try printed.find_where(code => code == closing)
+  (try read_escape(printed[1..end]), end + 1)
+}
+
+spec fn read_escape(inside: [Int]) -> Int? {
+  if inside == ['\\', 'n'] { return '\n' }
+  if inside == ['\\', 'r'] { return '\r' }
+  if inside == ['\\', 't'] { return '\t' }
+  if inside.size < 2 or inside[0] != '\\' or inside[1] != 'u' { return none }
+  hex_value(inside[2..])
 }
 
 spec fn hex_value(digits: [Int]) -> Int {

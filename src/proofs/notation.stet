@@ -12,10 +12,10 @@ proof fn append_char(printed: [u8], done: [Item], code: Int) {
   reading.reads_join(printed, done, utf8_of(code), [Item.char(code)])
 }
 
-proof fn marker_is_a_note(role: Role, label: Label, is_unpaired: Bool) {
+proof fn form_is_plain(role: Role, label: Label, is_unpaired: Bool) {
   spec form = marker_form(role, spelling(label), is_unpaired)
-  claim is_utf8(form)
-  claim reads_as("⟦".bytes + form + "⟧", [note(form)]), is_inert("⟦".bytes + form + "⟧")
+  claim form.size > 0, is_utf8(form), every byte in form { byte != '=' }
+  claim every code in utf8_chars(form) { (' ' <= code <= '~' and code != '\\') or code == 0x2026 }
 
   spec name = spelling(label)
   labels.labels_are_plain(label)
@@ -29,17 +29,49 @@ proof fn marker_is_a_note(role: Role, label: Label, is_unpaired: Bool) {
   } else {
     safety.ascii_chars(form)
   }
-
-  prove every code in utf8_chars(form) { (' ' <= code <= '~' and code != '\\') or code == 0x2026 }
-  reading.reads_note(form)
-  safety.inert_join("⟦", form)
-  safety.inert_join("⟦".bytes + form, "⟧")
 }
 
-proof fn text_until(segment: Segment, marker_labels: [Label], count: Int, size: Int) {
+// `suffix` is how `added` is printed.
+proof fn marker_is_a_note(role: Role, label: Label, is_unpaired: Bool, suffix: [u8], added: [u8]) {
+  require is_utf8(added), reads_as(suffix, plain(added)), is_inert(suffix)
+
+  spec form = marker_form(role, spelling(label), is_unpaired)
+  spec printed = "⟦".bytes + form + suffix + "⟧"
+  claim reads_as(printed, [note(form + added)]), is_inert(printed)
+
+  form_is_plain(role, label, is_unpaired)
+  reading.reads_itself(form)
+  reading.reads_join(form, plain(form), suffix, plain(added))
+  utf8_chars_join(form, added)
+  utf8_chars_join(form, suffix)
+  reading.reads_note(form + suffix, form + added)
+  safety.inert_join("⟦", form)
+  safety.inert_join("⟦".bytes + form, suffix)
+  safety.inert_join("⟦".bytes + form + suffix, "⟧")
+}
+
+proof fn code_splits_off(a_form: [u8], a_code: [u8], b_form: [u8], b_code: [u8]) {
+  require every byte in a_form { byte != '=' }
+  require every byte in b_form { byte != '=' }
+  require a_form + code_part(a_code) == b_form + code_part(b_code)
+  claim a_form == b_form, a_code == b_code
+
+  spec whole = a_form + code_part(a_code)
+  prove if a_form.size < whole.size { whole[a_form.size] == '=' }
+  prove if b_form.size < whole.size { whole[b_form.size] == '=' }
+  prove a_form.size == b_form.size
+}
+
+proof fn text_until(
+  segment: Segment,
+  marker_labels: [Label],
+  with_codes: Bool,
+  count: Int,
+  size: Int,
+) {
   require 0 <= count <= segment.markers.size, marker_labels.size == segment.markers.size
   require start_of_run(segment, count) <= size <= segment.text.size, segment.text.is_boundary(size)
-  claim text_in(items_until(segment, marker_labels, count, size))
+  claim text_in(items_until(segment, marker_labels, with_codes, count, size))
     == utf8_chars(segment.text.bytes[..size])
   decreases count
 
@@ -48,21 +80,27 @@ proof fn text_until(segment: Segment, marker_labels: [Label], count: Int, size: 
   spec run = segment.text.bytes[start..size]
   reading.plain_is_text(run)
   if count > 0 {
-    text_until(segment, marker_labels, count - 1, start)
+    text_until(segment, marker_labels, with_codes, count - 1, start)
     utf8_chars_cut(text, start)
-    spec notes = marker_items(segment, marker_labels, count - 1)
+    spec notes = marker_items(segment, marker_labels, with_codes, count - 1)
     prove text_in(notes) == []
   }
 }
 
-proof fn items_are_counted(segment: Segment, marker_labels: [Label], count: Int, size: Int) {
+proof fn items_are_counted(
+  segment: Segment,
+  marker_labels: [Label],
+  with_codes: Bool,
+  count: Int,
+  size: Int,
+) {
   require 0 <= count <= segment.markers.size, marker_labels.size == segment.markers.size
   require start_of_run(segment, count) <= size <= segment.text.size
-  claim items_until(segment, marker_labels, count, size).size >= count
+  claim items_until(segment, marker_labels, with_codes, count, size).size >= count
   decreases count
 
   if count > 0 {
-    items_are_counted(segment, marker_labels, count - 1, start_of_run(segment, count))
+    items_are_counted(segment, marker_labels, with_codes, count - 1, start_of_run(segment, count))
   }
 }
 
@@ -88,29 +126,32 @@ proof fn form_reads_back(role: Role, label: Label, is_unpaired: Bool) {
   labels.labels_are_plain(label)
 }
 
-proof fn is_never_missing(segment: Segment, marker_labels: [Label]) {
+proof fn is_never_missing(segment: Segment, marker_labels: [Label], with_codes: Bool) {
   require marker_labels.size == segment.markers.size
-  claim not reads_as(missing, items_of(segment, marker_labels))
+  claim not reads_as(missing, items_of(segment, marker_labels, with_codes))
 
-  reading.reads_note("missing")
-  if items_of(segment, marker_labels) == [note("missing")] {
-    items_are_counted(segment, marker_labels, segment.markers.size, segment.text.size)
+  reading.reads_itself("missing")
+  reading.reads_note("missing", "missing")
+  if items_of(segment, marker_labels, with_codes) == [note("missing")] {
+    items_are_counted(segment, marker_labels, with_codes, segment.markers.size, segment.text.size)
     if segment.markers.size == 0 {
-      prove items_of(segment, marker_labels) == plain(segment.text)
+      prove items_of(segment, marker_labels, with_codes) == plain(segment.text)
     } else {
       prove segment.markers.size == 1
       spec role = segment.markers[0].role
       spec form = marker_form(role, spelling(marker_labels[0]), lacks_partner(segment.markers, 0))
-      prove note(form) == note("missing")
-      marker_is_a_note(role, marker_labels[0], lacks_partner(segment.markers, 0))
-      utf8_back(form, "missing")
+      spec added = if with_codes { code_part(segment.markers[0].code) } else { [] }
+      prove note(form + added) == note("missing")
+      form_is_plain(role, marker_labels[0], lacks_partner(segment.markers, 0))
+      utf8_back(form + added, "missing")
+      prove if added.size > 0 { (form + added)[form.size] == '=' }
       prove form == "missing"
       prove form[0] == 'm', form[form.size - 1] == 'g'
     }
   }
 
-  prove not reads_as(missing, items_of(segment, marker_labels)) by {
-    unfold reads_as(missing, items_of(segment, marker_labels))
+  prove not reads_as(missing, items_of(segment, marker_labels, with_codes)) by {
+    unfold reads_as(missing, items_of(segment, marker_labels, with_codes))
     unfold reads_as(missing, [note("missing")])
   }
 }
