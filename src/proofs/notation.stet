@@ -20,15 +20,9 @@ proof fn form_is_plain(role: Role, label: Label, is_unpaired: Bool) {
   spec name = spelling(label)
   labels.labels_are_plain(label)
   safety.ascii_chars(name)
-  if role == :isolated_opener {
-    utf8_join(name, "…")
-    utf8_chars_join(name, "…")
-  } else if role == :isolated_closer {
-    utf8_join("…/", name)
-    utf8_chars_join("…/", name)
-  } else {
-    safety.ascii_chars(form)
-  }
+
+  // Only the two forms of an <it> have a character that isn't ASCII.
+  if role is not :isolated_opener | :isolated_closer { safety.ascii_chars(form) }
 }
 
 // `suffix` is how `added` is printed.
@@ -42,12 +36,9 @@ proof fn marker_is_a_note(role: Role, label: Label, is_unpaired: Bool, suffix: [
   form_is_plain(role, label, is_unpaired)
   reading.reads_itself(form)
   reading.reads_join(form, plain(form), suffix, plain(added))
-  utf8_chars_join(form, added)
-  utf8_chars_join(form, suffix)
   reading.reads_note(form + suffix, form + added)
   safety.inert_join("⟦", form)
   safety.inert_join("⟦".bytes + form, suffix)
-  safety.inert_join("⟦".bytes + form + suffix, "⟧")
 }
 
 proof fn code_splits_off(a_form: [u8], a_code: [u8], b_form: [u8], b_code: [u8]) {
@@ -55,11 +46,6 @@ proof fn code_splits_off(a_form: [u8], a_code: [u8], b_form: [u8], b_code: [u8])
   require every byte in b_form { byte != '=' }
   require a_form + code_part(a_code) == b_form + code_part(b_code)
   claim a_form == b_form, a_code == b_code
-
-  spec whole = a_form + code_part(a_code)
-  prove if a_form.size < whole.size { whole[a_form.size] == '=' }
-  prove if b_form.size < whole.size { whole[b_form.size] == '=' }
-  prove a_form.size == b_form.size
 }
 
 proof fn text_until(

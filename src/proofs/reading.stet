@@ -15,11 +15,7 @@ proof fn read_back_join(a: [Int], b: [Int]) {
 
   if a.size > 1 and a[0] == opening and a[1] != '\\' {
     read_note_join(a[1..], b)
-    prove (a + b)[1..] == a[1..] + b
-    if read_note(a[1..]) is some((_, size)) {
-      read_back_join(a[1 + size..], b)
-      prove (a + b)[1 + size..] == a[1 + size..] + b
-    }
+    if read_note(a[1..]) is some((_, size)) { read_back_join(a[1 + size..], b) }
   } else if read_char(a) is some((_, size)) {
     read_char_join(a, b)
     read_back_join(a[size..], b)
@@ -32,36 +28,18 @@ proof fn read_note_join(a: [Int], b: [Int]) {
   claim read_note(a + b) == read_note(a)
   decreases a.size
 
-  if read_char(a) is some((_, size)) {
-    read_char_join(a, b)
-    read_note_join(a[size..], b)
-    prove (a + b)[size..] == a[size..] + b
-  }
+  if read_char(a) is some((_, size)) { read_note_join(a[size..], b) }
 }
 
 proof fn read_char_join(a: [Int], b: [Int]) {
   require read_char(a) is not none
   claim read_char(a + b) == read_char(a)
-
-  if a.find_where(code => code == closing) is some(end) {
-    prove (a + b).find_where(code => code == closing) == some(end)
-  }
 }
 
 // Text that has no brackets reads as itself.
 pub proof fn reads_itself(text: [u8]) {
   require is_utf8(text), every code in utf8_chars(text) { code != opening and code != closing }
   claim reads_as(text, plain(text))
-
-  chars_read_back(utf8_chars(text))
-}
-
-proof fn chars_read_back(text: [Int]) {
-  require every code in text { code != opening and code != closing }
-  claim read_back(text) == some(text.map(code => Item.char(code)))
-  decreases text.size
-
-  if text.size > 0 { chars_read_back(text[1..]) }
 }
 
 // What reads as some text by itself reads as a note of that text between brackets.
@@ -70,9 +48,6 @@ pub proof fn reads_note(inside: [u8], text: [u8]) {
   claim reads_as("⟦".bytes + inside + "⟧", [note(text)])
 
   note_reads_back(utf8_chars(inside), utf8_chars(text))
-  spec whole = utf8_chars("⟦".bytes + inside + "⟧")
-  prove whole == [opening] + utf8_chars(inside) + [closing]
-  prove whole[1..] == utf8_chars(inside) + [closing]
 }
 
 proof fn note_reads_back(inside: [Int], text: [Int]) {
@@ -80,15 +55,9 @@ proof fn note_reads_back(inside: [Int], text: [Int]) {
   claim read_note(inside + [closing]) == some((text, inside.size + 1))
   decreases inside.size
 
-  if inside.size > 0 {
-    prove text.size > 0
-    prove read_char(inside) is not none
-  }
-
   if read_char(inside) is some((_, size)) {
     read_char_join(inside, [closing])
     note_reads_back(inside[size..], text[1..])
-    prove (inside + [closing])[size..] == inside[size..] + [closing]
   }
 }
 
@@ -96,10 +65,6 @@ proof fn reads_escape(inside: [u8], char: Int) {
   require is_utf8(inside), every code in utf8_chars(inside) { code != closing }
   require read_escape(utf8_chars(inside)) == char
   claim reads_as("⟦".bytes + inside + "⟧", [Item.char(char)])
-
-  spec whole = utf8_chars("⟦".bytes + inside + "⟧")
-  prove whole == [opening] + utf8_chars(inside) + [closing]
-  prove read_char(whole) == some((char, whole.size))
 }
 
 pub proof fn reads_hex_escape(digits: [u8]) {
