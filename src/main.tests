@@ -162,6 +162,24 @@ test "--tsv prints each unit on one line" with scenarios {
   })
 }
 
+test "--tsv spells out a quote that would begin a field, and no other" with scenarios {
+  input = memory(
+    en_fr(`"Hello, he said`, "« Bonjour, dit-il")
+      + en_fr(`<ph x="1">{0}</ph>"two"`, `"deux" "`)
+      + en_fr(`and left."`, ` "et il partit`, "&quot;end&quot;")
+  )
+
+  stdout = "unit\ttuid\ten\tfr\n"
+    + "1\t\t⟦\\u0022⟧Hello, he said\t« Bonjour, dit-il\n"
+    + "2\t\t⟦1/⟧\"two\"\t⟦\\u0022⟧deux\" \"\n"
+    + "3\t⟦\\u0022⟧end\"\tand left.\"\t \"et il partit\n"
+
+  with_tool(() => {
+    expect run_command("show - en fr --tsv", input) == CommandResult { stdout }
+    expect not run_command("show - en fr", input).stdout.contains("u0022")
+  })
+}
+
 // A model of the spec. It has few values of each kind, so that they often meet.
 type Number = Int where 1 <= it <= 3
 type Language = en | fr | de
