@@ -82,7 +82,12 @@ pub fn Layout.lines(self, row: Row) -> Text {
   }
 }
 
+// Every reader takes this for one field, just as it's written. A quote only means something to a
+// reader at the start of a field.
+spec fn is_field(text: [u8]) -> Bool { is_inert(text) and text.first() != '"' }
+
 fn tab_separated(number: Str, id: Str, left: Str, right: Str) -> Text {
+  proved require is_field(number), is_field(id), is_field(left), is_field(right)
   claim if is_safe(number) and is_safe(id) and is_safe(left) and is_safe(right) { is_safe(result) }
 
   "{number}\t{id}\t{left}\t{right}\n"

@@ -3,6 +3,8 @@
 
 The text that it prints is compared with what Python's own XML parser reads.
 """
+import csv
+import io
 import os
 import random
 import re
@@ -72,6 +74,28 @@ def check_tsv():
     assert [[plain_text(cell) for cell in row] for row in rows] == list(expected_texts(document))
     for encoding in ['utf-16', 'utf-16-be']:
         assert run(document, 'show', 'en', 'fr', '--tsv', encoding=encoding)[0] == output
+
+
+def check_import():
+    """A reader that honors quotes gets the same fields as a split at tabs, and all of the text."""
+    rng = random.Random(4)
+    pieces = ['"', '"', '""', "'", ',', ' ', 'a', '\\', '\t', '\n', '\r', '⟦\\u0022⟧', '\u0301']
+
+    def text():
+        return ''.join(rng.choices(pieces, k=rng.randrange(4)))
+
+    def written(text):
+        return ''.join(f'&#{ord(char)};' for char in text)
+
+    languages = ['"en', '"fr"']
+    units = [[text(), text(), text()] for _ in range(5_000)]
+    document = memory(''.join(
+        f'<tu tuid="{written(tuid)}">{variant(written(languages[0]), written(left))}'
+        f'{variant(written(languages[1]), written(right))}</tu>' for tuid, left, right in units))
+    output, _ = run(document, 'show', *languages, '--tsv')
+    rows = list(csv.reader(io.StringIO(output, newline=''), delimiter='\t'))
+    assert rows == [line.split('\t') for line in output.split('\n')[:-1]]
+    assert [[plain_text(field) for field in row[1:]] for row in rows] == [['tuid', *languages], *units]
 
 
 def split_at_column(line, column):
@@ -206,6 +230,7 @@ def check_unfinished_download():
 
 
 check_tsv()
+check_import()
 check_columns()
 check_extremes()
 check_search()
