@@ -1,9 +1,7 @@
 # Notes
 
 ## Open questions about the spec
-- **Odd characters in a code.** The ticket has a code printed whole, but a raw line break, tab, control
-  character, `⟦` or `⟧` in one would break rule 3, 4 or 6. So these are spelled out as they are in the
-  text, inside the marker: `⟦1/=a⟦\n⟧b⟧`. The alternative is a second notation, with no inner brackets.
+None.
 
 ## Rules that must always hold
 1. Markers that correspond have the same label in both languages, in whatever order they come, and
@@ -22,6 +20,8 @@
     no code is printed.
 11. `--codes` never changes which units are printed, standard error or the exit code. Codes aren't
     searched, and play no part in labels or states.
+12. `--tsv` gives the same rows and fields whether I split it at tabs or use a reader that honors
+    quotes, and my text can be read back whole.
 
 ## Other rules that a user would notice
 - Language tags ignore case and are printed in lower case. Otherwise they match exactly, so `en`

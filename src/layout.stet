@@ -1,7 +1,7 @@
 // Lays out what's printed: a unit's two passages side by side, or a file's summary.
 import unicode
 import ./labels { Side }
-import ./notation { escape, missing }
+import ./notation { escape, field, missing }
 import ./problems
 import ./reading { plain, reads_as }
 import ./safety { is_inert, is_safe }
@@ -64,21 +64,27 @@ pub fn Layout.titles(self, languages: Languages) -> Text {
   right = escape(languages.right)
   match self {
     :columns(width) => join_cells(left, right, width)
-    :tab_separated => tab_separated("unit", "tuid", left, right)
+    :tab_separated => tab_separated("unit", "tuid", field(left), field(right))
   }
 }
 
 pub fn Layout.lines(self, row: Row) -> Text {
   claim is_safe(result)
   claim if self == :tab_separated {
-    result == "{row.number}\t{row.id else ""}\t{row.left else missing}\t{row.right else missing}\n"
+    result
+      == "{row.number}\t{field(row.id else "")}\t".bytes
+        + "{field(row.left else missing)}\t{field(row.right else missing)}\n"
   }
 
-  prove is_safe(""), is_safe(missing), is_safe(signed_decimal(row.number))
+  prove is_inert(""), is_inert(missing), is_field(signed_decimal(row.number))
   match self {
     :columns(width) => columns(row, width)
-    :tab_separated =>
-      tab_separated("{row.number}", row.id else "", row.left else missing, row.right else missing)
+    :tab_separated => tab_separated(
+      "{row.number}",
+      field(row.id else ""),
+      field(row.left else missing),
+      field(row.right else missing),
+    )
   }
 }
 

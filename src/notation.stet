@@ -2,7 +2,7 @@
 // braces, angle brackets and backslashes, which memories are full of, never need escaping.
 import ./labels { Label, Side, label_markers, spelling }
 import ./markers { Role, find_partners, lacks_partner }
-import ./reading { Item, note, plain, reads_as, text_in }
+import ./reading { Item, note, plain, reads_alike, reads_as, text_in }
 import ./safety { is_inert }
 import ./segments { Segment }
 
@@ -152,6 +152,17 @@ pub fn escape(text: Str) -> Text {
   var printed = Printed.new()
   printed.add_text(text)
   take printed.text
+}
+
+// Makes printed text a field of --tsv, where a quote at the start would open a quoted field.
+pub fn field(printed: Str) -> Text {
+  claim result.bytes.first() != '"', reads_alike(result, printed)
+  claim if printed.bytes.first() != '"' { result == printed }
+  claim if is_inert(printed) { is_inert(result) }
+
+  rest = printed.strip_prefix(`"`) else return printed
+  proof reading.quote_reads_alike(rest)
+  `⟦\u0022⟧` + rest
 }
 
 // The end of a message: a marker that doesn't lack its partner, and then some text.

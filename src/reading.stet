@@ -16,6 +16,10 @@ pub spec fn reads_as(printed: [u8], items: [Item]) -> Bool {
   is_utf8(printed) and read_back(utf8_chars(printed)) == some(items)
 }
 
+pub spec fn reads_alike(a: [u8], b: [u8]) -> Bool {
+  is_utf8(a) and is_utf8(b) and read_back(utf8_chars(a)) == read_back(utf8_chars(b))
+}
+
 // Returns none if a bracket has no partner, or if a note holds another.
 spec fn read_back(printed: [Int]) -> [Item]? {
   decreases printed.size

@@ -84,6 +84,15 @@ proof fn hex_values_agree(digits: [u8]) {
   if digits.size > 0 { hex_values_agree(digits[..digits.size - 1]) }
 }
 
+pub proof fn quote_reads_alike(rest: [u8]) {
+  require is_utf8(rest)
+  claim reads_alike(`⟦\u0022⟧`.bytes + rest, `"`.bytes + rest)
+
+  utf8_chars_join(`⟦\u0022⟧`, rest)
+  utf8_chars_join(`"`, rest)
+  read_char_join(utf8_chars(`⟦\u0022⟧`), utf8_chars(rest))
+}
+
 pub proof fn reads_nothing() { claim reads_as("", []) }
 
 pub proof fn plain_is_text(text: [u8]) { claim text_in(plain(text)) == utf8_chars(text) }
