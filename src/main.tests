@@ -1,6 +1,6 @@
 // These tests run the real main on a simulated machine.
 import server/scenarios { CommandResult, run_command }
-import ./samples { bold, en_fr, memory, variant }
+import ./samples { bold, en_fr, memory, utf16, variant }
 
 const example: [u8] = embed "../examples/editor.tmx"
 
@@ -298,6 +298,41 @@ test "what's said of the whole file is true, wherever reading stops" {
   complaint = absent_languages(summary, Languages { left: "en", right: "fr" }) else ""
   expect not complaint.contains("no unit has") and not complaint.contains("the file's")
   expect summary.problems.all(problem => not problem.message.contains("the file ends"))
+}
+
+test "a download that's cut inside a character prints the units before the cut" with scenarios {
+  start = memory(en_fr("one", "un") + en_fr("two", "deux")).trim_suffix("</body></tmx>")
+    + "<tu><tuv xml:lang='fr'><seg>caf"
+  (input, encoding) =
+    each((concat([start, [0xc3]]), "UTF-8"), (concat([utf16(start), [0xe9]]), "UTF-16"))
+
+  stderr = "-:4:32: error: the bytes here aren't valid {encoding} (reading stopped here)\n"
+  with_tool(() => {
+    expect run_command("show - en fr --tsv", input) == CommandResult {
+      exit_code: 1,
+      stdout: "unit\ttuid\ten\tfr\n1\t\tone\tun\n2\t\ttwo\tdeux\n",
+      stderr,
+    }
+
+    expect run_command("check -", input) == CommandResult {
+      exit_code: 1,
+      stdout: "en: 2 units\nfr: 2 units\n"
+        + "2 units before reading stopped, 1 error, 0 unsupported, 0 warnings\n",
+      stderr,
+    }
+  })
+}
+
+test "a stray byte after </tmx> hides no unit, and doesn't pass" with scenarios {
+  input = concat([memory(en_fr("one", "un")), [0xff]])
+  with_tool(() => {
+    expect run_command("check -", input) == CommandResult {
+      exit_code: 1,
+      stdout: "en: 1 unit\nfr: 1 unit\n"
+        + "1 unit before reading stopped, 1 error, 0 unsupported, 0 warnings\n",
+      stderr: "-:3:14: error: the bytes here aren't valid UTF-8 (reading stopped here)\n",
+    }
+  })
 }
 
 test "--find looks past markers, in either passage but not across the two" with scenarios {

@@ -19,3 +19,10 @@ pub fn en_fr(english: Str, french: Str, id: Str? = none) -> Text {
 pub fn bold(content: Str, x: Int = 1, i: Int = 1) -> Text {
   "<bpt i='{i}' x='{x}'>&lt;b&gt;</bpt>{content}<ept i='{i}'>&lt;/b&gt;</ept>"
 }
+
+// Little-endian, with no byte-order mark.
+pub fn utf16(text: Str) -> List<u8> {
+  var bytes = List<u8>()
+  for unit in text.to_utf16() { bytes.put_le16(unit) }
+  bytes
+}
