@@ -1,8 +1,8 @@
-import ./samples { header, memory, variant }
+import ./samples { header, memory, utf16, variant }
 
 // Returns a line for each unit, and then one for each problem.
-fn outline(document: Str) -> List<Text> {
-  file = source.decode(document.bytes)
+fn outline(document: [u8]) -> List<Text> {
+  file = source.decode(document)
   var lines = List<Text>()
   summary = read(file, unit => {
     passages = unit.passages.map((language, segment) => " {language}={segment.text}")
@@ -180,4 +180,61 @@ test "a stretch of damage gets no more problems for being longer, wherever it is
   long = outline(document[..at] + damage.sample.repeat(9) + rest)
   expect short.any(line => line.contains(": error: "))
   expect long.size == short.size
+}
+
+// It has each kind of markup, and mistakes of each kind that reading goes on after.
+fn readable_memory(external_id: Str) -> Text {
+  "<?xml version='1.0' ?><!DOCTYPE tmx {external_id} 'a\u{1}' [<!-- c --><!ENTITY e '\u{2}'>] >\r\n"
+    + "<?p?><tmx version='1.4'><header creationtool='t' creationtoolversion='1'/><body>\r"
+    + "<tu tuid='&lt;é'>{variant("en", "a<![CDATA[\u{3}]]>&amp; & <ept i='1'/>😀")}</tu >x\n"
+    + "<tu/><é><!-- \u{4} --><?p \u{5}?></é><tu>{variant("fr", "<ph><sub>b</sub></ph>")}</tu>"
+    + "</body></tmx><!-- c --><?p q?>\n"
+}
+
+fn is_stop(line: Str) -> Bool { line.ends_with(" (reading stopped here)") }
+
+fn bytes_error(before: Str, encoding: Str) -> Text {
+  lines = before.replace("\r\n", "\n").replace("\r", "\n")
+  place = "{lines.count("\n") + 1}:{(lines.cut_last('\n').1 else lines).char_count() + 1}"
+  "{place}: error: the bytes here aren't valid {encoding} (reading stopped here)"
+}
+
+test "undecodable bytes end the file where they are, and are the reason that's given" {
+  document = readable_memory(each("SYSTEM", "PUBLIC 'p'"))
+  expect not outline(document).any(line => is_stop(line))
+
+  for at in 1..=document.size {
+    if not document.is_boundary(at) { continue }
+    (before, after) = (document[..at], document[at..])
+    kept = outline(before).filter(line => not is_stop(line))
+    for damaged in [concat([before, [0xc3]]), concat([before, [0xff], after])] {
+      expect (before, outline(damaged)) == (before, kept + [bytes_error(before, "UTF-8")])
+    }
+
+    start = utf16(before)
+    for damaged in [concat([start, ['a']]), concat([start, [0, 0xdc], utf16(after)])] {
+      expect (before, outline(damaged)) == (before, kept + [bytes_error(before, "UTF-16")])
+    }
+  }
+}
+
+test "a mistake that stops the reading is still reported, with undecodable bytes right after it" {
+  broken = each(
+    "<?xml version='1.0' encoding='ISO-8859-1'?>",
+    "<?xml version='1.0' encoding=''?>",
+    "<!DOCTYPE tmx SX",
+    "text",
+    "<xliff>",
+    "<tmx a='' a=",
+    "<tmx a=1",
+    "<tmx/ ",
+    "<tmx><!DOC",
+    "<tmx></tm>",
+    "<tmx></tmy",
+    "<tmx></tmxx",
+    "<tmx/><![",
+  )
+
+  expect outline(broken).any(line => is_stop(line))
+  expect outline(concat([broken, [0xff]])) == outline(broken)
 }
