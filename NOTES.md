@@ -1,7 +1,9 @@
 # Notes
 
 ## Open questions about the spec
-None.
+- **Undecodable bytes after `</tmx>`.** The ticket has such a file counted as one that ends before
+  them, and also has reading stop there. More could follow the bytes, so `check` says `2 units before
+  reading stopped`, as after any stop. The alternative is `2 units in all`.
 
 ## Rules that must always hold
 1. Markers that correspond have the same label in both languages, in whatever order they come, and
@@ -22,6 +24,7 @@ None.
     searched, and play no part in labels or states.
 12. `--tsv` gives the same rows and fields whether I split it at tabs or use a reader that honors
     quotes, and my text can be read back whole.
+13. Undecodable bytes never hide a unit that ends before them, and such a file never passes as fine.
 
 ## Other rules that a user would notice
 - Language tags ignore case and are printed in lower case. Otherwise they match exactly, so `en`
@@ -48,6 +51,9 @@ None.
   It's an error, unless it's an entity that the file's DOCTYPE could define, which is unsupported.
 - Characters that XML forbids get one error for each unbroken run of them, and none past the place
   where reading stopped.
+- A file with undecodable bytes gets the problems of one that ends just before them. The error about
+  the bytes replaces a stop that more text could have avoided, as in `</se` or an unclosed comment. A
+  stop that it couldn't, as in `</x` for `</seg>`, is reported instead of them.
 - The old `lang` attribute stands in for `xml:lang`, with a warning.
 - If the declaration says UTF-16 and the bytes are UTF-8, or the reverse, the bytes decide, with a
   warning. So they do if it says ASCII and they aren't.

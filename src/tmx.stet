@@ -47,8 +47,8 @@ spec fn are_reported(found: [Problem]) -> Bool {
   every segments.read_segment returned segment { are_unpaired_reported(segment.markers, found) }
 }
 
-// Goes on after a mistake in the TMX. It stops at one in the XML's markup, and then `handle` has
-// had the units that ended before that.
+// Goes on after a mistake in the TMX. It stops at one in the XML's markup, or at bytes that
+// couldn't be decoded, and then `handle` has had the units that ended before that.
 pub fn read<E>(file: Source, handle: fn(Unit) fails E) -> Summary {
   claim if succeeds { are_reported(result.problems) }
 
@@ -78,8 +78,7 @@ pub fn read<E>(file: Source, handle: fn(Unit) fails E) -> Summary {
 
   var reader = Reader(file), summary = Summary {}
   read_document(edit reader, edit summary, handle) catch Stop(stop) {
-    problem = stop.problem
-    reader.give_up(Problem { ..problem, message: "{problem.message} (reading stopped here)" })
+    reader.give_up(stop)
     summary.stopped_early = true
   }
 

@@ -2,6 +2,7 @@
 //
 // A mistake in a character or a reference is noted in `problems`, and the text is kept as it was
 // written. A mistake in the markup fails with a Stop, since what follows could belong anywhere.
+// Bytes that couldn't be decoded are read as the end of the file, and then reported in its place.
 import scan
 import ./problems { Problem, Stop, are_warnings, error, keeps, unsupported, warning }
 import ./source { Source }
@@ -23,6 +24,7 @@ pub type Reader {
   is_in_empty_tag: Bool = false,
   is_standalone: Bool = false,
   may_have_entities: Bool = false,  // The DOCTYPE could define some.
+  has_run_out: Bool = false,  // The text ended where more of it might have been read differently.
   pub readonly seen: ProofOnly<Tree> = proof_only(Tree {}),
 }
   claim every method { keeps(old @problems, @problems) }
@@ -42,7 +44,7 @@ pub fn Reader.into_problems(take self) -> List<Problem> { take @problems }
 
 // Reads up to the root element's start tag, and returns that.
 pub fn Reader.read_root(edit self) -> Tag {
-  claim if succeeds { old @file.is_whole and @seen.is_at_start_of(result) }
+  claim if succeeds { @seen.is_at_start_of(result) }
 
   @read_prolog()
   if @input.is_at_end() {
@@ -77,7 +79,7 @@ fn Reader.read_content(edit self) -> Content? {
   }
 
   start = @input.offset()
-  if @input.eat("<![CDATA[") {
+  if @eat("<![CDATA[") {
     return :text(@read_until("]]>", start, "CDATA section"), start)
   }
 
@@ -120,19 +122,29 @@ pub fn Reader.reject(edit self, tag: Tag, parent: Str) {
 
 // Checks what follows the root element.
 pub fn Reader.finish(edit self) {
-  claim if succeeds { @input.is_at_end() }
+  claim if succeeds { @input.is_at_end() and old @file.is_whole }
 
   @skip_filler()
   if not @input.is_at_end() { fail @expected("nothing after the root element") }
+  if not @file.is_whole { fail Stop(@invalid_bytes()) }
   @check_characters(@input.offset())
 }
 
 // Takes the place of `finish` once a call has failed with a Stop.
-pub fn Reader.give_up(edit self, take problem: Problem) {
-  claim @problems.last() == some(problem)
+pub fn Reader.give_up(edit self, stop: Stop) {
+  claim @problems.last() == some(@problem_for(stop))
 
-  @check_characters(min(problem.offset, @input.offset()))
-  @problems.push(problem)
+  @check_characters(stop.problem.offset)
+  @problems.push(@problem_for(stop))
+}
+
+fn Reader.problem_for(self, stop: Stop) -> Problem {
+  cause = if @has_run_out and not @file.is_whole { @invalid_bytes() } else { stop.problem }
+  Problem { ..cause, message: "{cause.message} (reading stopped here)" }
+}
+
+fn Reader.invalid_bytes(self) -> Problem {
+  error(@file.text.size, "the bytes here aren't valid {@file.encoding.title}")
 }
 
 // Reports each run of forbidden characters that starts no later than `last`. A run is one mistake,
@@ -156,7 +168,7 @@ fn Reader.read_start_tag(edit self) -> Tag {
   _ = @input.eat("<")
   name = @read_name("a name after < (write &lt; for the character)")
   attributes = @read_attributes()
-  @is_in_empty_tag = @input.eat("/>")
+  @is_in_empty_tag = @eat("/>")
   if not @is_in_empty_tag {
     @read_exactly(">")
     @open_names.push(name)
@@ -171,6 +183,7 @@ fn Reader.read_end_tag(edit self) {
   if not @input.eat("</") { fail @expected("</{open_name}>") }
   name = @read_name("a name after </")
   if name != open_name {
+    if @input.is_at_end() and open_name.starts_with(name) { @has_run_out = true }
     fail Stop(error(offset, "expected </{open_name}>, but found </{name}>"))
   }
 
@@ -184,6 +197,7 @@ fn Reader.read_attributes(edit self) -> Map<Str, Text> {
     offset = @input.offset()
     name = @read_name("an attribute")
     if attributes.has(name) {
+      if @input.is_at_end() { @has_run_out = true }
       fail Stop(error(offset, "the attribute {name} is given twice"))
     }
 
@@ -273,7 +287,7 @@ fn Reader.skip_filler(edit self) {
 // Returns whether there was one.
 fn Reader.skip_comment(edit self) -> Bool {
   start = @input.offset()
-  if not @input.eat("<!--") { return false }
+  if not @eat("<!--") { return false }
   comment = @read_until("-->", start, "comment")
   if comment.contains("--") or comment.ends_with("-") {
     @problems.push(error(start, "a comment can't contain --"))
@@ -285,15 +299,23 @@ fn Reader.skip_comment(edit self) -> Bool {
 // Skips a processing instruction, and returns whether there was one.
 fn Reader.skip_instruction(edit self) -> Bool {
   start = @input.offset()
-  if not @input.eat("<?") { return false }
+  if not @eat("<?") { return false }
   if @read_name("a name after <?").equals_no_case_ascii("xml") {
     @problems.push(error(start, "an XML declaration is <?xml, at the very start of the file"))
   }
 
-  if not @input.rest.starts_with("?>") { @read_spaces() }
+  if not @is_at("?>") { @read_spaces() }
   _ = @read_until("?>", start, "processing instruction")
   true
 }
+
+// Like the scanner's own tests, these say no to a token that the text ends in, but they note it.
+fn Reader.is_at(edit self, token: Str) -> Bool {
+  if @input.rest.size < token.size and token.starts_with(@input.rest) { @has_run_out = true }
+  @input.rest.starts_with(token)
+}
+
+fn Reader.eat(edit self, token: Str) -> Bool { @is_at(token) and @input.eat(token) }
 
 fn Reader.is_at_name(self) -> Bool {
   @input.peek() is some(char) and xml_chars.can_start_name(char)
@@ -309,21 +331,21 @@ fn Reader.read_spaces(edit self) {
 }
 
 fn Reader.read_exactly(edit self, token: Str) {
-  if not @input.eat(token) { fail @expected(token) }
+  if not @eat(token) { fail @expected(token) }
 }
 
 // Reads past `end`, and returns what came before it.
 fn Reader.read_until(edit self, end: Str, start: Size, construct: Str) -> Str {
   content = @input.eat_until_text(end)
-  if not @input.eat(end) {
+  if not @eat(end) {
     fail Stop(error(start, "this {construct} has no closing {end}"))
   }
 
   content
 }
 
-fn Reader.expected(self, description: Str) -> Stop {
-  if @input.is_at_end() and not @file.is_whole { return @invalid_bytes() }
+fn Reader.expected(edit self, description: Str) -> Stop {
+  if @input.is_at_end() { @has_run_out = true }
   ending = if @input.is_at_end() { ", but the file ends" } else { "" }
   Stop(error(@input.offset(), "expected {description}{ending}"))
 }

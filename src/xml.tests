@@ -6,10 +6,11 @@ fn outline(document: [u8]) -> List<Text> {
     add_element(edit reader, reader.read_root(), edit tree)
     reader.finish()
   } catch stop {
-    reader.give_up(stop.problem)
+    reader.give_up(stop)
   }
 
-  [tree] + problems.describe(reader.problems, file.text).map(line => line.text)
+  lines = problems.describe(reader.problems, file.text)
+  [tree] + lines.map(line => copy line.text.trim_suffix(" (reading stopped here)"))
 }
 
 fn add_element(edit reader: Reader, tag: Tag, edit tree: Text) {
@@ -102,7 +103,7 @@ test "a misspelled declaration doesn't pass" {
 
 test "text in the wrong encoding is never guessed at" {
   expect outline(concat(["<a>\ncaf", [0xe9], "</a>"]))
-    == ["", "2:4: error: the bytes here aren't valid UTF-8"]
+    == ["a(\ncaf", "2:4: error: the bytes here aren't valid UTF-8"]
   expect outline(concat(["<?xml version='1.0' encoding='ISO-8859-1'?><a>", [0xe9], "</a>"]))
     == ["", "1:1: unsupported: the encoding ISO-8859-1 can't be read; convert the file to UTF-8"]
   expect problems_in(['<', 0, 0, 0])

@@ -4,15 +4,12 @@ part of xml
 fn Reader.read_prolog(edit self) {
   if @file.encoding == :utf32 { fail unreadable_encoding(@file.encoding.title) }
 
-  // The declaration comes first, since it may explain why some bytes couldn't be decoded.
   if @input.rest.strip_prefix("<?xml")?.get(0) is some(next) and spaces.has(next) {
     @read_declaration()
   }
 
-  if not @file.is_whole { fail @invalid_bytes() }
-
   @skip_filler()
-  if @input.rest.starts_with("<!DOCTYPE") { @skip_doctype() }
+  if @is_at("<!DOCTYPE") { @skip_doctype() }
   @skip_filler()
 }
 
@@ -75,10 +72,6 @@ fn is_encoding_name(text: Str) -> Bool {
     and text.bytes.all(byte => byte.is_letter() or byte.is_digit() or byte is '.' | '_' | '-')
 }
 
-fn Reader.invalid_bytes(self) -> Stop {
-  Stop(error(@file.text.size, "the bytes here aren't valid {@file.encoding.title}"))
-}
-
 fn unreadable_encoding(name: Str) -> Stop {
   Stop(unsupported(0, "the encoding {name} can't be read; convert the file to UTF-8"))
 }
@@ -100,13 +93,13 @@ fn Reader.skip_doctype(edit self) {
 }
 
 fn Reader.skip_external_id(edit self) {
-  if @input.eat("PUBLIC") {
+  if @eat("PUBLIC") {
     @read_spaces()
     offset = @input.offset()
     if not @read_literal().bytes.all(xml_chars.can_be_in_public_id) {
       @problems.push(error(offset, "this public identifier has a character that it can't have"))
     }
-  } else if not @input.eat("SYSTEM") {
+  } else if not @eat("SYSTEM") {
     return
   }
 
@@ -124,7 +117,7 @@ fn Reader.skip_subset(edit self, doctype_start: Size) {
   if @input.eat("]") { return }
   @may_have_entities = true
   first = @input.offset()
-  while not @input.eat("]") {
+  while not @eat("]") {
     if @input.peek() is some('"' | '\'') {
       _ = @read_literal()
     } else if @input.next() is none {
