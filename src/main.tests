@@ -393,6 +393,54 @@ test "--find ignores case but not accents, and prints the text as it's written" 
   })
 }
 
+test "--find takes a curly apostrophe for a straight one" with scenarios {
+  input = memory(
+    en_fr("water", "L’eau")
+      + en_fr("cold water", "l'eau froide")
+      + en_fr("hot water", "lʼ<hi x='1'>eau</hi> chaude")
+      + en_fr("no water", "leau l\"eau l`eau")
+  )
+
+  with_tool(() => {
+    expect run_command(`show - en fr --tsv --find "l'eau"`, input) == CommandResult {
+      stdout: "unit\ttuid\ten\tfr\n"
+        + "1\t\twater\tL’eau\n"
+        + "2\t\tcold water\tl'eau froide\n"
+        + "3\t\thot water\tlʼ⟦1⟧eau⟦/1⟧ chaude\n",
+      stderr: "tmx: 3 of 4 units shown\n",
+    }
+  })
+}
+
+test "--find takes any hyphen for another, and looks past soft ones" with scenarios {
+  input = memory(
+    en_fr("E\u{2011}mail ad\u{ad}dress", "un")
+      + en_fr("e-mail \u{ad} address", "deux")
+      + en_fr("e\u{2013}mail address", "trois")
+      + en_fr("e\u{ad}mail address", "quatre")
+  )
+
+  with_tool(() => {
+    expect run_command("show - en fr --tsv --find 'e\u{2010}mail addr\u{ad}ess'", input)
+      == CommandResult {
+        stdout: "unit\ttuid\ten\tfr\n"
+          + "1\t\tE\u{2011}mail ad\u{ad}dress\tun\n"
+          + "2\t\te-mail \u{ad} address\tdeux\n",
+        stderr: "tmx: 2 of 4 units shown\n",
+      }
+  })
+}
+
+test "a soft hyphen isn't a phrase, but it's still a translation" with scenarios {
+  input = memory(en_fr("a", "\u{ad}"))
+  with_tool(() => {
+    result = run_command("show - en fr --find '{each("\u{ad}", " \u{ad}\u{a0}\u{ad}")}'", input)
+    expect result.exit_code == 2 and result.stdout == ""
+    expect result.stderr.contains("--find needs a phrase that isn't blank")
+    expect run_command("show - en fr --only matched", input).stderr == "tmx: 1 of 1 units shown\n"
+  })
+}
+
 test "--find searches nothing but the two passages' own text" with scenarios {
   code = "<ph x='1'>\{missing}</ph>"
   input = memory(
