@@ -51,3 +51,46 @@ test "the phrase isn't trimmed" {
   expect finds("  red\n", "a red folder")
   expect not finds(" red", each("red", "colored")) and not finds("red ", each("red", "reds"))
 }
+
+// What a passage may hold, and what a person would type for it.
+table Glyph   | typeset: Str | typed: Str {
+  letter      | "e"          | "e"
+  accent      | "\u{301}"    | "\u{301}"
+  dot         | "\u{323}"    | "\u{323}"
+  space       | " "          | " "
+  apostrophe  | "'"          | "'"
+  left_quote  | "\u{2018}"   | "'"
+  right_quote | "\u{2019}"   | "'"
+  modifier    | "\u{2bc}"    | "'"
+  afrikaans   | "\u{149}"    | "'n"
+  minus       | "-"          | "-"
+  hyphen      | "\u{2010}"   | "-"
+  unbroken    | "\u{2011}"   | "-"
+  soft        | "\u{ad}"     | ""
+}
+
+test "how a phrase or a passage is typeset never changes what's found" (
+  before: List<Glyph>,
+  sought: List<Glyph>,
+  after: List<Glyph>,
+) {
+  passage = before + each(sought, []) + after
+  (phrase, text) =
+    (sought.map(glyph => glyph.typed).join(""), passage.map(glyph => glyph.typed).join(""))
+  if phrase.is_blank() { return }  // The command line refuses it.
+
+  expect finds(phrase, passage.map(glyph => glyph.typeset).join("")) == finds(phrase, text)
+  expect finds(sought.map(glyph => glyph.typeset).join(""), text) == finds(phrase, text)
+}
+
+test "no other character is taken for an apostrophe, a hyphen or nothing" {
+  var chars = List<Char>()
+  for code in 0..0x1_0000 {
+    if Char.of(u32(code)) is some(char) { chars.push(char) }
+  }
+
+  expect chars.filter(char => finds("<'>", "<{char}>")) == ['\'', '\u{2bc}', '\u{2018}', '\u{2019}']
+  expect chars.filter(char => finds("<->", "<{char}>")) == ['-', '\u{2010}', '\u{2011}']
+  expect chars.filter(char => finds("<>", "<{char}>") and char is not '<' | '>') == ['\u{ad}']
+  expect not finds(`"`, "“”„«»")
+}

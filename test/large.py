@@ -146,6 +146,7 @@ def check_extremes():
 
 
 def search_key(text):
+    text = text.translate(str.maketrans('‘’ʼ\u2010\u2011', "'''--", '\xad'))
     folded = unicodedata.normalize('NFC', unicodedata.normalize('NFD', text).casefold())
     return re.sub(r'\s+', ' ', folded)
 
@@ -154,6 +155,7 @@ def check_search():
     """Markers fall anywhere, even inside a run of spaces or between a letter and its accent."""
     rng = random.Random(2)
     letters = 'eEéÉsSßẞﬆtσςΣᾴαİiqか한\u0301\u0323\u0345\u3099\u11ab \n\xa0\u2003'
+    letters += "'‘’ʼ-\u2010\u2011\u2013\xad\xad"
     texts = [''.join(rng.choices(letters, k=rng.randrange(30))) for _ in range(20_000)]
 
     def marked(text):
@@ -161,7 +163,8 @@ def check_search():
 
     document = memory(''.join(f'<tu>{variant("en", marked(text))}</tu>' for text in texts))
     keys = [search_key(text) for text in texts]
-    for phrase in ['E', 'e\u0301', 'SSt', ' q ', 's\xa0 Σ', 'ᾴ', 'i', 'İ', 'が', 'q\u0301', '한']:
+    for phrase in ['E', 'e\u0301', 'SSt', ' q ', 's\xa0 Σ', 'ᾴ', 'i', 'İ', 'が', 'q\u0301', '한',
+                   "s'", '’e', 't-', '\u2011\xad ', '\u2013']:
         pattern = re.compile(re.escape(search_key(phrase)) + '(?![\u0300-\u036f\u3099])')
         expected = [at + 1 for at, key in enumerate(keys) if pattern.search(key)]
         output, errors = run(document, 'show', 'en', 'en', '--tsv', '--find', phrase)
