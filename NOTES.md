@@ -67,6 +67,7 @@
 - An accent counts even if it has no composed form, as in a stressed Russian `а́`, so a phrase is never
   found just before a combining mark that Unicode calls a diacritic. A vowel sign or a virama isn't
   taken for one, so `कर` finds `करें` and `कर्म`.
+- Apostrophes are evened out after case, so `'n` finds `ŉ`, which folds to `ʼn`.
 - The argument after `--find` is the phrase, even if it starts with a dash.
 - White space is what Unicode calls White_Space, in a phrase and in a passage. A zero-width space
   isn't. Case is folded alike in every language, so Turkish `İ` is an `i` with an accent.

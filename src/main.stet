@@ -1,7 +1,6 @@
 // The command line, and all of the program's input and output.
 import cli
 import io
-import unicode
 import ./layout { Languages, Layout, Width }
 import ./notation { Ending, escape, items_in }
 import ./problems { Problem, are_warnings, description }
@@ -30,7 +29,7 @@ data ShowOptions {
   only: State?,        // keep only the units in this state
 }
   where not tsv or width is none, "--width doesn't apply to --tsv",
-    not (find is some(phrase) and unicode.trim(phrase.text()).is_empty()),
+    not (find is some(phrase) and search.is_blank(phrase.text())),
     "--find needs a phrase that isn't blank",
     language is none or find is not none, "--in needs --find",
     language is none or is_same_language(language, left) or is_same_language(language, right),

@@ -1,9 +1,13 @@
-// Finds a phrase in a passage's text, whatever its case, its white space and its form of accents.
+// Finds a phrase in a passage's text, whatever its case, its white space and its form of accents,
+// apostrophes and hyphens.
 import unicode
 
 pub type Phrase { key: Text }
 
 pub fn Phrase.new(typed: Str) -> Phrase { Phrase { key: search_key(typed) } }
+
+// Returns whether a search would see nothing in it but white space.
+pub fn is_blank(typed: Str) -> Bool { search_key(typed).is_blank() }
 
 pub fn Phrase.is_in(self, text: Str) -> Bool {
   claim result == any at: Int { is_match(search_key(text), @key, at) }
@@ -27,11 +31,19 @@ spec fn is_match(key: Str, phrase: Str, at: Int) -> Bool {
 
 // The one spelling of all the texts that a search takes for the same.
 fn search_key(text: Str) -> Text {
+  // Soft hyphens go first, since one may stand between a letter and its accent.
+  joined = text.replace("\u{ad}", "")
+
   // This is Unicode's canonical caseless match, but composed, so that "e" isn't a part of "é".
-  folded = unicode.nfc(unicode.fold_full(unicode.nfd(text)))
+  folded = unicode.nfc(unicode.fold_full(unicode.nfd(joined)))
   var key = ""
   for char in folded.chars {
-    if not char.is_space() { key.push_char(char) } else if not key.ends_with(" ") { key.push(' ') }
+    match char {
+      '\u{2018}' | '\u{2019}' | '\u{2bc}' => key.push('\'')
+      '\u{2010}' | '\u{2011}' => key.push('-')
+      _ if char.is_space() => if not key.ends_with(" ") { key.push(' ') }
+      else => key.push_char(char)
+    }
   }
 
   key
