@@ -481,6 +481,30 @@ test "a wrong choice of units exits with 2, and prints no titles" with scenarios
   })
 }
 
+test "a second --find, --in or --only is refused" with scenarios {
+  (options, name) = each(
+    ("--tsv --only untranslated --only mismatched", "--only"),
+    ("--find red --find save", "--find"),
+    ("--find red --tsv --find=red", "--find"),
+    ("--find red --in en --in fr", "--in"),
+  )
+
+  with_tool(() => {
+    expect run_command("show editor.tmx en fr {options}")
+      == CommandResult { exit_code: 2, stderr: "tmx: {name} can only be given once (see --help)\n" }
+  })
+}
+
+test "--find --find is one search" with scenarios {
+  input = memory(en_fr("Use --find", "Cherchez") + en_fr("Use find", "Cherchez"))
+  with_tool(() => {
+    expect run_command("show - en fr --find --find --tsv", input) == CommandResult {
+      stdout: "unit\ttuid\ten\tfr\n1\t\tUse --find\tCherchez\n",
+      stderr: "tmx: 1 of 2 units shown\n",
+    }
+  })
+}
+
 test "the count comes last, and says if reading stopped early" with scenarios {
   with_tool(() => {
     absent = run_command("show editor.tmx en de --find save")
