@@ -495,6 +495,35 @@ test "a second --find, --in or --only is refused" with scenarios {
   })
 }
 
+// `name` is empty for an option that picks no units.
+table Argument | typed: Str            | name: Str {
+  red          | "--find red"          | "--find"
+  save         | "--find=save"         | "--find"
+  dashed       | "--find --only"       | "--find"
+  english      | "--in en"             | "--in"
+  french       | "--in=fr"             | "--in"
+  untranslated | "--only untranslated" | "--only"
+  matched      | "--only=matched"      | "--only"
+  codes        | "--codes"             | ""
+  narrow       | "-w 30"               | ""
+  wide         | "--width=60"          | ""
+}
+
+test "no choice of units is ever dropped, and other options may be repeated" (given: List<Argument>)
+    with scenarios {
+  names = given.map(argument => argument.name).filter(name => not name.is_empty())
+  repeated = names.filter(name => names.count(other => other == name) > 1)
+  with_tool(() => {
+    result = run_command("show editor.tmx en fr {given.map(argument => argument.typed).join(" ")}")
+    if repeated.is_empty() {
+      expect result.exit_code == if names.has("--in") and not names.has("--find") { 2 } else { 0 }
+    } else {
+      expect result.exit_code == 2 and result.stdout == ""
+      expect repeated.any(name => result.stderr.starts_with("tmx: {name} can only be given once"))
+    }
+  })
+}
+
 test "--find --find is one search" with scenarios {
   input = memory(en_fr("Use --find", "Cherchez") + en_fr("Use find", "Cherchez"))
   with_tool(() => {
