@@ -69,6 +69,7 @@
   taken for one, so `कर` finds `करें` and `कर्म`.
 - Apostrophes are evened out after case, so `'n` finds `ŉ`, which folds to `ʼn`.
 - The argument after `--find` is the phrase, even if it starts with a dash.
+- `--width`, `--tsv` and `--codes` may be repeated, and the last width counts.
 - White space is what Unicode calls White_Space, in a phrase and in a passage. A zero-width space
   isn't. Case is folded alike in every language, so Turkish `İ` is an `i` with an accent.
 - A unit is `untranslated` if a passage is missing or has no marker and only white space. Otherwise

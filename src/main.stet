@@ -80,12 +80,50 @@ spec fn is_checked(name: Str, file: Source, code: u8) -> Bool {
 }
 
 fn main() -> u8 {
-  claim cli.read failed _ or run called
+  claim read_command failed _ or run called
   claim every run returned code { result == code }
   claim if run failed _ { result == 2 }
 
-  command = cli.read<Command>("tmx") catch e { return cli.report(e) }
+  command = read_command() catch e { return cli.report(e) }
   run(command) catch e { io.report(2, "tmx: {e}") }
+}
+
+fn read_command() -> Command {
+  claim if succeeds { cli.read returned _ and refuse_repeats returned _ }
+  claim if fails { cli.read failed _ or refuse_repeats failed _ }
+
+  command = cli.read<Command>("tmx") catch e {
+    // The rules of ShowOptions only see an option's last use, so a repeat is the better complaint.
+    if e.reason == :invalid { refuse_repeats() }
+    fail e
+  }
+
+  refuse_repeats()
+  command
+}
+
+const choices: List<Literal> = ["--find", "--in", "--only"]
+
+// std/cli can only refuse a repeat of every option or of none, and its help says that a List can be
+// repeated. In what it accepts, whatever looks like an option is one, but for a phrase or after --.
+fn refuse_repeats() {
+  var names = List<Text>(), is_phrase = false
+  for argument in Env.args() {
+    if is_phrase {
+      is_phrase = false
+      continue
+    }
+
+    if argument == "--" { break }
+    names.push(argument.cut('=').0)
+    is_phrase = argument == "--find"
+  }
+
+  for choice in choices {
+    if names.count(name => name == choice) > 1 {
+      fail cli.invalid("tmx", "{choice} can only be given once")
+    }
+  }
 }
 
 fn run(command: Command) -> u8 {

@@ -524,6 +524,13 @@ test "no choice of units is ever dropped, and other options may be repeated" (gi
   })
 }
 
+test "what follows -- is no option, unless that's the phrase" with scenarios {
+  with_tool(() => {
+    expect run_command("show --only matched -- - --only --only", memory("")).exit_code == 0
+    expect run_command("show - en fr --find -- --find a", memory("")).exit_code == 2
+  })
+}
+
 test "--find --find is one search" with scenarios {
   input = memory(en_fr("Use --find", "Cherchez") + en_fr("Use find", "Cherchez"))
   with_tool(() => {
