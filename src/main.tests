@@ -909,6 +909,31 @@ test "a marker with its code wraps as any marker does" with scenarios {
   })
 }
 
+test "a vowel sign neither splits the marker before it nor joins a line break" with scenarios {
+  name = ph(1, `{file_name}`)
+  input = memory(
+    "<tu>{variant("en", "{name}'s size")}{variant("bn", "{name}\u{9c7}র আকার")}</tu>"
+      + "<tu>{variant("en", `"Quoted"`)}{variant("bn", "ক\n\u{9c7}র")}</tu>"
+  )
+
+  stdout = [
+    `en                 │ bn`,
+    `── 1 ───────────────────────────────────`,
+    `"⟦1/={file_name}⟧" │ "⟦1/={file_name}⟧"`,
+    "\"'s size\"          │ \"\u{9c7}র আকার\"",
+    `── 2 ───────────────────────────────────`,
+    `""Quoted""         │ "ক⟦\n⟧"`,
+    "                   │ \"\u{9c7}র\"",
+    "",
+  ].join("\n")
+
+  with_tool(() => {
+    expect run_command("show - en bn --codes -w 40", input) == CommandResult { stdout }
+    expect run_command("show - en bn -w 20", input.replace(" x='1'", "")).stdout.lines()[2]
+      == `"⟦L#1/⟧" │ "⟦R#1/⟧"`
+  })
+}
+
 test "codes play no part in a state, and a warning doesn't give them" with scenarios {
   (first, second) = (ph(1, `{0}`), ph(2, `{1}`))
   input = memory(
