@@ -55,3 +55,42 @@ test "no marker that fits is split at an escape in its code" (
     expect line.count("⟦") == line.count("⟧")
   }
 }
+
+test "no character on either side splits a marker that fits, or keeps a line from ending" {
+  for code in 0..0x2_0000 {
+    char = Char.of(u32(code)) else continue
+    if char is '⟦' | '⟧' or char.is_unsafe_to_print() { continue }  // These are spelled out.
+    expect (char, wrap("⟦/12⟧{char}", 5)[0].starts_with("⟦/12⟧")) == (char, true)
+    expect (char, wrap("{char}⟦/12⟧", 5).any(line => line.ends_with("⟦/12⟧"))) == (char, true)
+    expect wrap(`⟦\n⟧` + "{char}", 8) == [`⟦\n⟧`, "{char}"]
+  }
+}
+
+// Unicode joins each of the signs to what's before it, and the reph to what's after it.
+table Neighbor | text: Str {
+  letter       | "ক"
+  space        | " "
+  accent       | "\u{301}"
+  narrow_sign  | "\u{947}"
+  vowel_sign   | "\u{9c7}"
+  skin_tone    | "\u{1f3fd}"
+  joiner       | "\u{200d}"
+  reph         | "\u{d4e}"
+  marker       | "⟦/12⟧"
+  coded        | "⟦1=\u{d4e}⟦\\t⟧\u{9c7}\u{d4e}⟧"
+  escape       | `⟦\u202E⟧`
+  newline      | `⟦\n⟧`
+}
+
+type FittingWidth = Int where 11 <= it <= 16
+
+test "whatever is joined to them, markers stay whole and line breaks end their lines" (
+  pieces: List<Neighbor>,
+  width: FittingWidth,
+) {
+  for line in wrap(pieces.map(piece => piece.text).join(""), width) {
+    expect unicode.display_width(line) <= width or unicode.grapheme_count(line) == 1
+    expect line.count("⟦") == line.count("⟧")
+    expect not line.trim_suffix(`⟦\n⟧`).contains(`⟦\n⟧`)
+  }
+}
