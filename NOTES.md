@@ -61,6 +61,9 @@
 - Without `--width`, lines are as wide as the terminal, or 100 columns if there's none or it has
   fewer than 20. A marker that's wider than its column is split, as `⟦missing⟧` is at 20, and the rest
   of it wraps as text does. One that fits is kept whole, even if its code has a space or a line break.
+- A marker or a spelled-out character that fits stays whole, and `⟦\n⟧` in the text ends its line,
+  whatever is beside it. A sign with no room after a marker begins the next line, unless the line ends
+  earlier, at a space or a wide character. A marker that's too wide may be split inside an escape.
 - A `tuid` or a language tag is never split, so its heading or title may be wider than the line.
 - `--find` searches the text of the two passages, or of the one that `--in` names, without markers.
   It ignores case by full folding, counts accents, and takes any run of white space for any other.

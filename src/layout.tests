@@ -7,6 +7,8 @@ table Piece | text: Str {
   rule      | "── 2 "
   wide      | "日本"
   accent    | "e\u{301}"
+  sign      | "⟦2/⟧\u{9c7}"
+  skin_tone | "⟦34/⟧\u{1f3fd}"
   marker    | "⟦/12⟧"
   newline   | `⟦\n⟧`
   coded     | `⟦1=" │ "⟦\n⟧日⟧`

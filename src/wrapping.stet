@@ -25,11 +25,21 @@ pub fn wrap(passage: Str, width: Int) -> List<Str> {
 }
 
 // A line ends at the text's own line break. If it's full before that, it ends after its last space
-// or wide character, or else outside any ⟦…⟧, or else anywhere. It has at least one grapheme.
+// or wide character, or else outside any ⟦…⟧, or else between any two graphemes. It isn't empty.
 fn first_line_size(text: Str, width: Int) -> Int {
   var size = 0, used_width = 0, depth = 0
   var after_word: Int? = none, outside_brackets: Int? = none
   for grapheme in unicode.graphemes(text) {
+    // A bracket is one grapheme with a sign that's joined to it, but a line may end between them.
+    if size == 0 and grapheme.find_bytes("⟦") is some(at) and at > 0 { outside_brackets = at }
+    if depth <= 1 and grapheme.find_bytes("⟧") is some(at) {
+      end = size + at + "⟧".size
+      if used_width + unicode.display_width(text[size..end]) <= width {
+        if text[..end].ends_with(`⟦\n⟧`) { return end }
+        outside_brackets = end
+      }
+    }
+
     grapheme_width = unicode.display_width(grapheme)
     used_width += grapheme_width
     if used_width > width and size > 0 { return after_word else outside_brackets else size }
@@ -40,7 +50,6 @@ fn first_line_size(text: Str, width: Int) -> Int {
     if grapheme.contains("⟦") { depth += 1 }
     if grapheme.contains("⟧") and depth > 0 { depth -= 1 }
     if depth > 0 { continue }
-    if text[..size].ends_with(`⟦\n⟧`) { return size }
 
     outside_brackets = size
     if grapheme == " " or grapheme_width > 1 { after_word = size }

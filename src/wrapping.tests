@@ -18,6 +18,13 @@ test "a marker is kept whole, whatever its code holds" {
   expect wrap("{marker}a", width + 1) == ["{marker}a"]
 }
 
+test "a sign stays with its marker if there's room, and otherwise begins the next line" {
+  expect wrap("a⟦1/⟧\u{9c7}bc", 6) == ["a⟦1/⟧\u{9c7}", "bc"]
+  expect wrap("a⟦1/⟧\u{301}b", 5) == ["a⟦1/⟧\u{301}", "b"]
+  expect wrap("a⟦1/⟧\u{9c7}b", 5) == ["a⟦1/⟧", "\u{9c7}b"]
+  expect wrap("a ⟦1/⟧\u{9c7}b", 6) == ["a ", "⟦1/⟧\u{9c7}b"]
+}
+
 test "what follows a split marker wraps as usual" {
   expect wrap(`⟦1=abc⟦\t⟧de⟧f⟦2=g h⟧`, 8) == [`⟦1=abc⟦\`, "t⟧de⟧f", "⟦2=g h⟧"]
   expect wrap(`⟦1=abcde⟦\t⟧⟧ fghi`, 8) == ["⟦1=abcde", `⟦\t⟧⟧ `, "fghi"]
