@@ -30,9 +30,11 @@ fn first_line_size(text: Str, width: Int) -> Int {
   var size = 0, used_width = 0, depth = 0
   var after_word: Int? = none, outside_brackets: Int? = none
   for grapheme in unicode.graphemes(text) {
+    (opening, closing) = (grapheme.find_bytes("⟦"), grapheme.find_bytes("⟧"))
+
     // A bracket is one grapheme with a sign that's joined to it, but a line may end between them.
-    if size == 0 and grapheme.find_bytes("⟦") is some(at) and at > 0 { outside_brackets = at }
-    if depth <= 1 and grapheme.find_bytes("⟧") is some(at) {
+    if size == 0 and opening is some(at) and at > 0 { outside_brackets = at }
+    if depth <= 1 and closing is some(at) {
       end = size + at + "⟧".size
       if used_width + unicode.display_width(text[size..end]) <= width {
         if text[..end].ends_with(`⟦\n⟧`) { return end }
@@ -47,8 +49,8 @@ fn first_line_size(text: Str, width: Int) -> Int {
     size += grapheme.size
 
     // Brackets nest where a marker's code has an escape. A line may begin inside a split marker.
-    if grapheme.contains("⟦") { depth += 1 }
-    if grapheme.contains("⟧") and depth > 0 { depth -= 1 }
+    if opening is not none { depth += 1 }
+    if closing is not none and depth > 0 { depth -= 1 }
     if depth > 0 { continue }
 
     outside_brackets = size
