@@ -162,6 +162,11 @@ pub fn field(printed: Str) -> Text {
 
   rest = printed.strip_prefix(`"`) else return printed
   proof reading.quote_reads_alike(rest)
+  proof if is_inert(printed) {
+    safety.inert_cut(printed, 1)
+    safety.inert_join(`⟦\u0022⟧`, rest)
+  }
+
   `⟦\u0022⟧` + rest
 }
 

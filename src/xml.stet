@@ -139,6 +139,12 @@ pub fn Reader.give_up(edit self, stop: Stop) {
 }
 
 fn Reader.problem_for(self, stop: Stop) -> Problem {
+  // A stop is never made milder, and only undecodable bytes can move it.
+  claim result.severity == :error or result.severity == stop.problem.severity
+  claim if @file.is_whole {
+    result.severity == stop.problem.severity and result.offset == stop.problem.offset
+  }
+
   cause = if @has_run_out and not @file.is_whole { @invalid_bytes() } else { stop.problem }
   Problem { ..cause, message: "{cause.message} (reading stopped here)" }
 }
