@@ -162,11 +162,7 @@ pub fn field(printed: Str) -> Text {
 
   rest = printed.strip_prefix(`"`) else return printed
   proof reading.quote_reads_alike(rest)
-  proof if is_inert(printed) {
-    safety.inert_cut(printed, 1)
-    safety.inert_join(`⟦\u0022⟧`, rest)
-  }
-
+  proof if is_inert(printed) { safety.inert_join(`⟦\u0022⟧`, rest) }
   `⟦\u0022⟧` + rest
 }
 
@@ -278,7 +274,6 @@ fn spell_out(char: Char) -> Text {
         reading.reads_hex_escape(digits)
         safety.ascii_is_inert(digits)
         safety.inert_join(`⟦\u`, digits)
-        safety.inert_join(`⟦\u`.bytes + digits, "⟧")
       }
 
       `⟦\u` + digits + "⟧"

@@ -36,13 +36,6 @@ pub proof fn safe_cut(text: [u8], at: Int) {
   utf8_chars_cut(text, at)
 }
 
-pub proof fn inert_cut(text: [u8], at: Int) {
-  require is_inert(text), text.is_boundary(at)
-  claim is_inert(text[at..])
-
-  utf8_chars_cut(text, at)
-}
-
 pub proof fn inert_join(a: [u8], b: [u8]) {
   require is_inert(a), is_inert(b)
   claim is_inert(a + b)

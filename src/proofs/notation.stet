@@ -37,7 +37,6 @@ proof fn marker_is_a_note(role: Role, label: Label, is_unpaired: Bool, suffix: [
   reading.reads_itself(form)
   reading.reads_join(form, plain(form), suffix, plain(added))
   reading.reads_note(form + suffix, form + added)
-  safety.inert_join("⟦", form)
   safety.inert_join("⟦".bytes + form, suffix)
 }
 
