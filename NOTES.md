@@ -4,6 +4,9 @@
 - **Undecodable bytes after `</tmx>`.** The ticket has such a file counted as one that ends before
   them, and also has reading stop there. More could follow the bytes, so `check` says `2 units before
   reading stopped`, as after any stop. The alternative is `2 units in all`.
+- **An escape in a marker that's too wide.** The ticket keeps a spelled-out character whole if it fits,
+  and changes no other wrapping. A marker that's wider than its column is split wherever the line is
+  full, which may be inside a `⟦\t⟧` in its code. The alternative is to split it before the escape.
 
 ## Rules that must always hold
 1. Markers that correspond have the same label in both languages, in whatever order they come, and
@@ -63,7 +66,7 @@
   of it wraps as text does. One that fits is kept whole, even if its code has a space or a line break.
 - A marker or a spelled-out character that fits stays whole, and `⟦\n⟧` in the text ends its line,
   whatever is beside it. A sign with no room after a marker begins the next line, unless the line ends
-  earlier, at a space or a wide character. A marker that's too wide may be split inside an escape.
+  earlier, at a space or a wide character.
 - A `tuid` or a language tag is never split, so its heading or title may be wider than the line.
 - `--find` searches the text of the two passages, or of the one that `--in` names, without markers.
   It ignores case by full folding, counts accents, and takes any run of white space for any other.
