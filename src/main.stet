@@ -1,56 +1,15 @@
 // The command line, and all of the program's input and output.
 import cli
 import io
-import ./layout { Languages, Layout, Width }
+import ./command_line { Command, read_command }
+import ./layout { Languages, Layout }
 import ./notation { Ending, escape, items_in }
 import ./problems { Problem, are_warnings, description }
 import ./reading { plain, reads_as }
 import ./safety { is_inert, is_safe }
-import ./search { Phrase }
-import ./selection { Search, Selection }
+import ./selection { Selection }
 import ./source { Source }
-import ./states { State }
 import ./tmx
-
-// Checks a TMX 1.4b translation memory, and prints its passages side by side.
-type Command =
-  | check(file: cli.FileOrDash)  // report the file's problems, and list its languages
-  // check it, and print two languages
-  | show(file: cli.FileOrDash, ShowOptions)
-
-data ShowOptions {
-  left: Text,
-  right: Text,
-  width: Width?,       // the width of a line (default: the terminal's, or 100)
-  tsv: Bool,           // print each unit as one line of tab-separated fields
-  codes: Bool,         // print each marker's native code in it
-  find: cli.AnyText?,  // keep only the units whose text has this phrase
-  language: Text?,     // search only this passage, which is LEFT or RIGHT
-  only: State?,        // keep only the units in this state
-}
-  where not tsv or width is none, "--width doesn't apply to --tsv",
-    not (find is some(phrase) and search.is_blank(phrase.text())),
-    "--find needs a phrase that isn't blank",
-    language is none or find is not none, "--in needs --find",
-    language is none or is_same_language(language, left) or is_same_language(language, right),
-    "--in must be LEFT or RIGHT"
-
-fn is_same_language(given: Text?, chosen: Str) -> Bool {
-  given is some(tag) and tmx.language_key(tag) == tmx.language_key(chosen)
-}
-
-Command is cli.Cli
-
-ShowOptions is cli.Cli {
-  left as "LEFT",
-  right as "RIGHT",
-  width as "-w --width COLUMNS",
-  find as "--find PHRASE",
-  language as "--in LANGUAGE",
-  only as "--only STATE"
-}
-
-const fallback_width = 100
 
 // Nothing in a file can send a command to the terminal, or add a line to the messages.
 claim before Stdout.write(data) { is_safe(data) }
@@ -88,44 +47,6 @@ fn main() -> u8 {
   run(command) catch e { io.report(2, "tmx: {e}") }
 }
 
-fn read_command() -> Command {
-  claim if succeeds { cli.read returned _ and refuse_repeats returned _ }
-  claim if fails { cli.read failed _ or refuse_repeats failed _ }
-
-  command = cli.read<Command>("tmx") catch e {
-    // The rules of ShowOptions only see an option's last use, so a repeat is the better complaint.
-    if e.reason == :invalid { refuse_repeats() }
-    fail e
-  }
-
-  refuse_repeats()
-  command
-}
-
-const choices: List<Literal> = ["--find", "--in", "--only"]
-
-// std/cli can only refuse a repeat of every option or of none, and its help says that a List can be
-// repeated. In what it accepts, whatever looks like an option is one, but for a phrase or after --.
-fn refuse_repeats() {
-  var names = List<Text>(), is_phrase = false
-  for argument in Env.args() {
-    if is_phrase {
-      is_phrase = false
-      continue
-    }
-
-    if argument == "--" { break }
-    names.push(argument.cut('=').0)
-    is_phrase = argument == "--find"
-  }
-
-  for choice in choices {
-    if names.count(name => name == choice) > 1 {
-      fail cli.invalid("tmx", "{choice} can only be given once")
-    }
-  }
-}
-
 fn run(command: Command) -> u8 {
   claim if succeeds {
     any load returned file { is_checked(command.input().text(), file, result) }
@@ -133,27 +54,14 @@ fn run(command: Command) -> u8 {
 
   match command {
     :check(input) => check(input.text(), load(input.path()))
-    :show(input, options) => {
-      languages = Languages {
-        left: tmx.language_key(options.left),
-        right: tmx.language_key(options.right),
-      }
-
-      show(
-        input.text(),
-        load(input.path()),
-        languages,
-        choose_layout(options),
-        options.codes,
-        choose_units(options),
-      )
-    }
-  }
-}
-
-spec fn Command.input(self) -> cli.FileOrDash {
-  match self {
-    :check(input) | :show(input, _) => input
+    :show(input, options) => show(
+      input.text(),
+      load(input.path()),
+      options.languages(),
+      options.layout(),
+      options.codes,
+      options.selection(),
+    )
   }
 }
 
@@ -221,24 +129,6 @@ fn Tally.add_unit(edit self, take warnings: List<Problem>) {
 
   @unit_count += 1
   @warnings.append(warnings)
-}
-
-fn choose_units(options: ShowOptions) -> Selection {
-  language = options.language.map(tag => tmx.language_key(tag))
-  Selection {
-    search: options.find.map(typed => Search { phrase: Phrase(typed.text()), language }),
-    state: options.only,
-  }
-}
-
-fn choose_layout(options: ShowOptions) -> Layout {
-  if options.tsv { return :tab_separated }
-  :columns(options.width else terminal_width() else fallback_width)
-}
-
-fn terminal_width() -> Width? {
-  :ok(columns, _) = Terminal.size(:output) else return none
-  Width.of(columns)
 }
 
 // A language that no unit has is probably a slip, such as en for en-US.

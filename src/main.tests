@@ -1,6 +1,7 @@
 // These tests run the real main on a simulated machine.
 import server/scenarios { CommandResult, run_command }
 import ./samples { bold, en_fr, memory, utf16, variant }
+import ./states { State }
 
 const example: [u8] = embed "../examples/editor.tmx"
 
