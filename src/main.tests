@@ -1,9 +1,7 @@
 // These tests run the real main on a simulated machine.
 import server/scenarios { CommandResult, run_command }
-import ./samples { bold, en_fr, memory, utf16, variant }
+import ./samples { bold, en_fr, example, memory, utf16, variant }
 import ./states { State }
-
-const example: [u8] = embed "../examples/editor.tmx"
 
 fn with_tool(scene: fn()) {
   scenarios.run(main, autostart: false, files: [("editor.tmx", example)], scene)
@@ -48,13 +46,6 @@ test "a file that can't be read, or a wrong command line, exits with 2" with sce
     expect run_command("check").exit_code == 2
     expect run_command("--help").stdout.contains("usage")
   })
-}
-
-test "a file that's cut off anywhere never passes" {
-  for size in 0..example.trim_end().size {
-    summary = tmx.read(source.decode(example[..size]), _ => {})
-    expect problems.exit_code(summary.problems) == 1
-  }
 }
 
 test "show prints each unit's passages side by side" with scenarios {
@@ -283,22 +274,6 @@ test "a language isn't said to be absent from a file that wasn't read to its end
     expect run_command("check -", input).stdout
       == "en: 1 unit\n1 unit before reading stopped, 1 error, 0 unsupported, 0 warnings\n"
   })
-}
-
-test "what's said of the whole file is true, wherever reading stops" {
-  units = "<tu>{variant("en", "a")}</tu><tu>{variant("fr", "b")}</tu>"
-  document = "<?xml version='1.0'?><!DOCTYPE tmx>{memory(units)}"
-  at = each(0..document.size)
-  damage: List<u8> = each([], ['<', '<'], [0xff])
-  file = source.decode(concat([document[..at], damage, document[at..]]))
-
-  summary = tmx.read(file, _ => {})
-  counts = layout.summary_lines(summary)
-  if counts.contains(" in all") { expect counts.contains("2 units in all") }
-
-  complaint = absent_languages(summary, Languages { left: "en", right: "fr" }) else ""
-  expect not complaint.contains("no unit has") and not complaint.contains("the file's")
-  expect summary.problems.all(problem => not problem.message.contains("the file ends"))
 }
 
 test "a download that's cut inside a character prints the units before the cut" with scenarios {

@@ -1,5 +1,7 @@
 // Builds TMX for the tests.
 
+pub const example: [u8] = embed "../examples/editor.tmx"
+
 pub const header = `<header creationtool="t" creationtoolversion="1" segtype="sentence" `
   + `o-tmf="t" adminlang="en" srclang="en" datatype="html"/>`
 

@@ -1,4 +1,4 @@
-import ./samples { header, memory, utf16, variant }
+import ./samples { example, header, memory, utf16, variant }
 
 // Returns a line for each unit, and then one for each problem.
 fn outline(document: [u8]) -> List<Text> {
@@ -145,6 +145,13 @@ test "a file passes exactly when each part is supported, and is where TMX allows
       passes = problems.exit_code(read(source.decode(document.bytes), _ => {}).problems) == 0
       expect (parent, child, passes) == (parent, child, parent.accepts.words().has(child.name))
     }
+  }
+}
+
+test "a file that's cut off anywhere never passes" {
+  for size in 0..example.trim_end().size {
+    summary = read(source.decode(example[..size]), _ => {})
+    expect problems.exit_code(summary.problems) == 1
   }
 }
 
