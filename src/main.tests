@@ -1,9 +1,8 @@
 // These tests run the real main on a simulated machine.
 import server/scenarios { CommandResult, run_command }
 import ./samples { bold, en_fr, example, memory, utf16, variant }
-import ./states { State }
 
-fn with_tool(scene: fn()) {
+pub fn with_tool(scene: fn()) {
   scenarios.run(main, autostart: false, files: [("editor.tmx", example)], scene)
 }
 
@@ -169,99 +168,6 @@ test "--tsv spells out a quote that would begin a field, and no other" with scen
   with_tool(() => {
     expect run_command("show - en fr --tsv", input) == CommandResult { stdout }
     expect not run_command("show - en fr", input).stdout.contains("u0022")
-  })
-}
-
-// A model of the spec. It has few values of each kind, so that they often meet.
-type Number = Int where 1 <= it <= 3
-type Language = en | fr | de
-
-type Token =
-  | words(Words)
-  | bpt(i: Number, x: Number, Code)
-  | ept(i: Number, Code)
-  | ph(x: Number, Code)
-
-data ModelVariant { language: Language, tokens: List<Token> }
-
-table Words | written: Str          | printed: Str {
-  spaced    | "  a "                | "  a "
-  escaped   | "&lt;é&amp;&#x1F600;" | "<é&😀"
-  cdata     | "<![CDATA[<ph/> ]]>"  | "<ph/> "
-  controls  | "\t\r\n"              | `⟦\t⟧⟦\n⟧`
-}
-
-// `printed` is what --codes adds to the marker.
-table Code | written: Str        | printed: Str {
-  empty    | ""                  | ""
-  tag      | "&lt;b>"            | "=<b>"
-  format   | "%s"                | "=%s"
-  spaced   | " a <![CDATA[&]]> " | "= a & "
-  controls | "\t⟧\r\n"           | `=⟦\t⟧⟦\u27E7⟧⟦\n⟧`
-}
-
-fn Token.written(self) -> Text {
-  match self {
-    :words(words) => words.written
-    :bpt(i, x, code) => "<bpt i='{i}' x='{x}'>{code.written}</bpt>"
-    :ept(i, code) => "<ept i='{i}'>{code.written}</ept>"
-    :ph(x, code) => "<ph x='{x}'>{code.written}</ph>"
-  }
-}
-
-fn Token.has_i(self, wanted: Int) -> Bool { (self is :bpt(i, _, _) | :ept(i, _)) and i == wanted }
-
-fn model_passage(tokens: [Token], with_codes: Bool) -> Text {
-  var printed = ""
-  for at, token in tokens {
-    suffix = match token {
-      :bpt(_, _, code) | :ept(_, code) | :ph(_, code) if with_codes => code.printed
-      else => ""
-    }
-
-    printed.add(match token {
-      :words(words) => "{words.printed}"
-      :ph(x, _) => "⟦{x}/{suffix}⟧"
-      :bpt(i, x, _) => match tokens[at + 1..].first_where(later => later.has_i(i)) {
-        some(:ept(_, _)) => "⟦{x}{suffix}⟧"
-        else => "⟦{x} unclosed{suffix}⟧"
-      }
-      :ept(i, _) => match tokens[..at].last_where(earlier => earlier.has_i(i)) {
-        some(:bpt(_, x, _)) => "⟦/{x}{suffix}⟧"
-        else => "⟦/? unopened{suffix}⟧"
-      }
-    })
-  }
-
-  printed
-}
-
-fn model_cell(unit: [ModelVariant], language: Language, with_codes: Bool) -> Text {
-  found = unit.first_where(each => each.language == language) else return "⟦missing⟧"
-  model_passage(found.tokens, with_codes)
-}
-
-test "show agrees with a plain model" (units: List<List<ModelVariant>>) with scenarios {
-  with_codes = each(false, true)
-  var body = "", expected = "unit\ttuid\ten\tfr\n", unpaired_count = 0
-  for at, unit in units {
-    body.add("<tu>")
-    for each in unit {
-      body.add(variant(each.language.name, each.tokens.map(token => token.written()).join("")))
-      unpaired_count += model_passage(each.tokens, with_codes).count(" un")
-    }
-
-    body.add("</tu>")
-    (left, right) = (model_cell(unit, :en, with_codes), model_cell(unit, :fr, with_codes))
-    expected.add("{at + 1}\t\t{left}\t{right}\n")
-  }
-
-  with_tool(() => {
-    result =
-      run_command("show - en fr --tsv{if with_codes { " --codes" } else { "" }}", memory(body))
-    expect result.stdout == expected
-    expect result.stderr.count("it in its segment") == unpaired_count
-    if unpaired_count > 0 { expect result.exit_code == 1 }
   })
 }
 
@@ -635,163 +541,6 @@ test "a warning's marker is the only part of it that isn't escaped" with scenari
       `-:3:1: warning: unit 1: ⟦%E2%9F%A7%C2%9B/⟧ has no match in ⟦\u27E6⟧1⟦\u27E7⟧⟦\u202E⟧`,
       "tmx: 1 of 1 units shown",
     ]
-  })
-}
-
-// A model of --find, --in and --only. It takes the markers one by one, as the ticket words it.
-type Link = one | two | absent
-type Part = letters(Letters) | marker(Shape, Link)
-data ModelUnit { en: List<Part>?, fr: List<Part>? }
-
-// `folded` has one letter for each that a search can tell apart.
-table Letters | written: Str  | folded: Str {
-  plain       | "e"           | "e"
-  composed    | "&#xC9;"      | "1"
-  decomposed  | "e&#x301;"    | "1"
-  sharp       | "&#xDF;"      | "ss"
-  space       | " "           | " "
-  wide        | "&#xA0;&#10;" | " "
-}
-
-table Query | typed: Str  | folded: Str {
-  plain     | "E"         | "e"
-  accented  | "é"         | "1"
-  joined    | "Se"        | "se"
-  spaced    | "s \u{a0}e" | "s e"
-  untrimmed | "e "        | "e "
-}
-
-// X stands for the x attribute, I for an i of its own, and N for the label. A shape with no `form`
-// lacks its partner.
-table Shape | written: Str                 | form: Str    | printed: Str {
-  bpt       | "<bpt i='I' X/><ept i='I'/>" | "pair"       | "⟦N⟧"
-  hi        | "<hi X></hi>"                | "pair"       | "⟦N⟧"
-  ph        | "<ph X>e</ph>"               | "standalone" | "⟦N/⟧"
-  ut        | "<ut X/>"                    | "standalone" | "⟦N/⟧"
-  begins    | "<it pos='begin' X/>"        | "begins"     | "⟦N…⟧"
-  ends      | "<it pos='end' X/>"          | "ends"       | "⟦…/N⟧"
-  unclosed  | "<bpt i='I' X/>"             | ""           | ""
-}
-
-fn written_parts(parts: [Part]) -> Text {
-  var content = ""
-  for at, part in parts {
-    content.add(match part {
-      :letters(letters) => "{letters.written}"
-      :marker(shape, link) => shape.written
-        .replace("I", "{at}")
-        .replace("X", if link == :absent { "" } else { "x='{Int(link) + 1}'" })
-    })
-  }
-
-  content
-}
-
-fn model_finds(passage: List<Part>?, query: Query) -> Bool {
-  parts = passage else return false
-  var text = parts.map(part => if part is :letters(each) { each.folded } else { "" }).join("")
-  while text.contains("  ") { text = text.replace("  ", " ") }
-  text.contains(query.folded)
-}
-
-fn model_left_over(own: [Part], other: [Part]) -> List<Int> {
-  var taken = Set<Int>(), left_over = List<Int>()
-  for at, part in own {
-    :marker(shape, link) = part else continue
-    var is_matched = false
-    for index, candidate in other {
-      :marker(other_shape, other_link) = candidate else continue
-      if shape.form != "" and other_shape.form == shape.form and other_link == link {
-        is_matched = is_matched or taken.add(index)
-      }
-    }
-
-    if not is_matched { left_over.push(at) }
-  }
-
-  left_over
-}
-
-fn model_state(unit: ModelUnit) -> State {
-  (some(en), some(fr)) = (unit.en, unit.fr) else return :untranslated
-  if [en, fr].any(parts => parts.all(part => part is :letters(:space | :wide))) {
-    return :untranslated
-  }
-
-  if model_left_over(en, fr) == [] and model_left_over(fr, en) == [] {
-    :matched
-  } else {
-    :mismatched
-  }
-}
-
-// Each passage starts a line, and is all in ASCII.
-fn model_warnings(unit: ModelUnit, number: Int, language: Language) -> List<Text> {
-  (some(en), some(fr)) = (unit.en, unit.fr) else return []
-  (own, other, line, side, other_name) = if language == :en {
-    (en, fr, 2 * number + 1, "L", "fr")
-  } else {
-    (fr, en, 2 * number + 2, "R", "en")
-  }
-
-  model_left_over(own, other).filter_map(at => {
-    :marker(shape, link) = own[at] else return none
-    if shape == :unclosed { return none }
-    unlinked = own[..at + 1].count(part => part is :marker(_, :absent))
-    label = if link == :absent { "{side}#{unlinked}" } else { "{Int(link) + 1}" }
-    place = "-:{line}:{written_parts(own[..at]).size + 2}"
-    some(
-      "{place}: warning: unit {number}: {shape.printed.replace("N", label)} has no match in {other_name}"
-    )
-  })
-}
-
-fn written_passage(passage: List<Part>?, language: Str) -> Text {
-  parts = passage else return "\n"
-  "<tuv xml:lang='{language}'><seg\n>{written_parts(parts)}</seg></tuv>"
-}
-
-test "the options only leave out what a plain model does" (
-  units: List<ModelUnit>,
-  query: Query?,
-  is_in_french: Bool,
-) with scenarios {
-  state: State? = each(none, some(State.untranslated), some(State.mismatched), some(State.matched))
-  if state is none and query is none { return }
-  var options = ""
-  if state is some(only) { options.add(" --only {only.name}") }
-  if query is some(phrase) { options.add(" --find '{phrase.typed}'") }
-  if query is not none and is_in_french { options.add(" --in FR") }
-
-  var body = "", kept = List<Int>(), warnings = List<Text>()
-  for at, unit in units {
-    body.add("<tu>{written_passage(unit.en, "en")}{written_passage(unit.fr, "fr")}</tu>")
-    if state is some(only) and model_state(unit) != only { continue }
-    if query is some(phrase) and not model_finds(unit.fr, phrase) {
-      if is_in_french or not model_finds(unit.en, phrase) { continue }
-    }
-
-    kept.push(at + 1)
-    if state == :mismatched {
-      warnings += model_warnings(unit, at + 1, :en) + model_warnings(unit, at + 1, :fr)
-    }
-  }
-
-  with_tool(() => {
-    whole = run_command("show - en fr --tsv", memory(body))
-    picked = run_command("show - en fr --tsv{options}", memory(body))
-    rows = whole.stdout.lines()
-    expect picked.stdout.lines() == [rows[0]] + kept.map(number => rows[number])
-    expect picked.exit_code == whole.exit_code
-
-    messages = picked.stderr.lines()
-    expect messages.filter(line => line.contains("no match")).join("\n") == warnings.join("\n")
-    expect messages.filter(line => not line.contains("no match")).join("\n")
-      == "{whole.stderr}tmx: {kept.size} of {units.size} units shown"
-
-    // --codes adds the one code that these markers have, and changes nothing else.
-    coded = run_command("show - en fr --tsv{options} --codes", memory(body))
-    expect CommandResult { ..coded, stdout: coded.stdout.replace("/=e⟧", "/⟧") } == picked
   })
 }
 
