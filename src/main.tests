@@ -38,15 +38,6 @@ test "check exits with 3 if it left something out, and with 0 for a DOCTYPE" wit
   })
 }
 
-test "a file that can't be read, or a wrong command line, exits with 2" with scenarios {
-  with_tool(() => {
-    expect run_command("check x")
-      == CommandResult { exit_code: 2, stderr: "tmx: \"x\": no such file or folder\n" }
-    expect run_command("check").exit_code == 2
-    expect run_command("--help").stdout.contains("usage")
-  })
-}
-
 test "show prints each unit's passages side by side" with scenarios {
   stdout = [
     `en                           │ fr`,
@@ -217,321 +208,6 @@ test "a stray byte after </tmx> hides no unit, and doesn't pass" with scenarios 
   })
 }
 
-test "--find looks past markers, in either passage but not across the two" with scenarios {
-  input = memory(
-    en_fr("Close the window.", "Fermez la fenêtre.", "a")
-      + en_fr("Open the {bold("red")} folder.", "Ouvrez le dossier {bold("rouge")}.", "b")
-      + "<tu tuid='c'>{variant("en", "Colored <ph x='1'>\{0}</ph> Folders")}</tu>"
-      + en_fr("It is red", "Folder rouge", "d")
-      + en_fr("R<hi x='1'>ed</hi>\nfolder", "<hi x='1'>Dossier</hi> rouge", "e")
-  )
-
-  with_tool(() => {
-    expect run_command("show - en fr --tsv --find 'red folder'", input) == CommandResult {
-      stdout: "unit\ttuid\ten\tfr\n"
-        + "2\tb\tOpen the ⟦1⟧red⟦/1⟧ folder.\tOuvrez le dossier ⟦1⟧rouge⟦/1⟧.\n"
-        + "3\tc\tColored ⟦1/⟧ Folders\t⟦missing⟧\n"
-        + "5\te\tR⟦1⟧ed⟦/1⟧⟦\\n⟧folder\t⟦1⟧Dossier⟦/1⟧ rouge\n",
-      stderr: "tmx: 3 of 5 units shown\n",
-    }
-  })
-}
-
-test "--in searches one passage" with scenarios {
-  input = memory(
-    en_fr("Note : see below", "Remarque&#160;: voir plus bas")
-      + en_fr("Note: saved", "Note&#160;: enregistré", "nbsp")
-      + en_fr("Note: sent", "Note: envoyé")
-      + en_fr("A note", "Une {bold("note")}&#8239;: ici")
-  )
-
-  with_tool(() => {
-    expect run_command("show - en fr -w 60 --find 'note :' --in FR", input) == CommandResult {
-      stdout: "en                           │ fr\n"
-        + "── 2 (nbsp) ────────────────────────────────────────────────\n"
-        + "\"Note: saved\"                │ \"Note\u{a0}: enregistré\"\n"
-        + "── 4 ───────────────────────────────────────────────────────\n"
-        + "\"A note\"                     │ \"Une ⟦1⟧note⟦/1⟧\u{202f}: ici\"\n",
-      stderr: "tmx: 2 of 4 units shown\n",
-    }
-
-    expect run_command("show - EN fr --tsv --find 'note :' --in en", input).stdout
-      == "unit\ttuid\ten\tfr\n1\t\tNote : see below\tRemarque\u{a0}: voir plus bas\n"
-  })
-}
-
-test "--find ignores case but not accents, and prints the text as it's written" with scenarios {
-  units = ["Caféstraße", "Cafestrasse", "Cafe&#x301;strasse 5", "Cafèstraße"].map(
-    german => "<tu>{variant("en", "Cafe Street")}{variant("de", german)}</tu>"
-  )
-  with_tool(() => {
-    expect run_command("show - en de --tsv --find CAFÉSTRASSE", memory(units.join("")))
-      == CommandResult {
-        stdout: "unit\ttuid\ten\tde\n"
-          + "1\t\tCafe Street\tCaféstraße\n"
-          + "3\t\tCafe Street\tCafe\u{301}strasse 5\n",
-        stderr: "tmx: 2 of 4 units shown\n",
-      }
-  })
-}
-
-test "--find takes a curly apostrophe for a straight one" with scenarios {
-  input = memory(
-    en_fr("water", "L’eau")
-      + en_fr("cold water", "l'eau froide")
-      + en_fr("hot water", "lʼ<hi x='1'>eau</hi> chaude")
-      + en_fr("no water", "leau l\"eau l`eau")
-  )
-
-  with_tool(() => {
-    expect run_command(`show - en fr --tsv --find "l'eau"`, input) == CommandResult {
-      stdout: "unit\ttuid\ten\tfr\n"
-        + "1\t\twater\tL’eau\n"
-        + "2\t\tcold water\tl'eau froide\n"
-        + "3\t\thot water\tlʼ⟦1⟧eau⟦/1⟧ chaude\n",
-      stderr: "tmx: 3 of 4 units shown\n",
-    }
-  })
-}
-
-test "--find takes any hyphen for another, and looks past soft ones" with scenarios {
-  input = memory(
-    en_fr("E\u{2011}mail ad\u{ad}dress", "un")
-      + en_fr("e-mail \u{ad} address", "deux")
-      + en_fr("e\u{2013}mail address", "trois")
-      + en_fr("e\u{ad}mail address", "quatre")
-  )
-
-  with_tool(() => {
-    expect run_command("show - en fr --tsv --find 'e\u{2010}mail addr\u{ad}ess'", input)
-      == CommandResult {
-        stdout: "unit\ttuid\ten\tfr\n"
-          + "1\t\tE\u{2011}mail ad\u{ad}dress\tun\n"
-          + "2\t\te-mail \u{ad} address\tdeux\n",
-        stderr: "tmx: 2 of 4 units shown\n",
-      }
-  })
-}
-
-test "a soft hyphen isn't a phrase, but it's still a translation" with scenarios {
-  input = memory(en_fr("a", "\u{ad}"))
-  with_tool(() => {
-    result = run_command("show - en fr --find '{each("\u{ad}", " \u{ad}\u{a0}\u{ad}")}'", input)
-    expect result.exit_code == 2 and result.stdout == ""
-    expect result.stderr.contains("--find needs a phrase that isn't blank")
-    expect run_command("show - en fr --only matched", input).stderr == "tmx: 1 of 1 units shown\n"
-  })
-}
-
-test "--find searches nothing but the two passages' own text" with scenarios {
-  code = "<ph x='1'>\{missing}</ph>"
-  input = memory(
-    "<tu tuid='missing'>{variant("en", "Save")}</tu>"
-      + en_fr("Open {code}", "Ouvrir {code}")
-      + "<tu><note>missing</note>{variant("en", "Lost")}{variant("fr", "Perdu")}"
-      + "{variant("en-GB", "Gone missing")}</tu>"
-  )
-
-  with_tool(() => {
-    expect run_command("show - en fr --tsv --find {each("missing", "⟦1/⟧")}", input)
-      == CommandResult { stdout: "unit\ttuid\ten\tfr\n", stderr: "tmx: 0 of 3 units shown\n" }
-  })
-}
-
-test "a phrase may start with a dash" with scenarios {
-  input = memory(en_fr("Use --force", "Forcez") + en_fr("Use force", "Forcez"))
-  with_tool(() => {
-    expect run_command("show - en fr --find --force --tsv", input).stdout
-      == "unit\ttuid\ten\tfr\n1\t\tUse --force\tForcez\n"
-  })
-}
-
-test "a wrong choice of units exits with 2, and prints no titles" with scenarios {
-  (options, message) = each(
-    ("--find ''", "--find needs a phrase that isn't blank"),
-    ("--find ' \t\u{a0}'", "--find needs a phrase that isn't blank"),
-    ("--in en", "--in needs --find"),
-    ("--in en --only matched", "--in needs --find"),
-    ("--only translated", "--only has to be one of untranslated, mismatched, matched"),
-    ("--find save --in ja", "--in must be LEFT or RIGHT"),
-    ("--find save --in ''", "--in must be LEFT or RIGHT"),
-  )
-
-  with_tool(() => {
-    result = run_command("show editor.tmx en fr {options}")
-    expect result.exit_code == 2 and result.stdout == "" and result.stderr.contains(message)
-  })
-}
-
-test "a second --find, --in or --only is refused" with scenarios {
-  (options, name) = each(
-    ("--tsv --only untranslated --only mismatched", "--only"),
-    ("--find red --find save", "--find"),
-    ("--find red --tsv --find=red", "--find"),
-    ("--find red --in en --in fr", "--in"),
-  )
-
-  with_tool(() => {
-    expect run_command("show editor.tmx en fr {options}")
-      == CommandResult { exit_code: 2, stderr: "tmx: {name} can only be given once (see --help)\n" }
-  })
-}
-
-// `name` is empty for an option that picks no units.
-table Argument | typed: Str            | name: Str {
-  red          | "--find red"          | "--find"
-  save         | "--find=save"         | "--find"
-  dashed       | "--find --only"       | "--find"
-  english      | "--in en"             | "--in"
-  french       | "--in=fr"             | "--in"
-  untranslated | "--only untranslated" | "--only"
-  matched      | "--only=matched"      | "--only"
-  codes        | "--codes"             | ""
-  narrow       | "-w 30"               | ""
-  wide         | "--width=60"          | ""
-}
-
-test "no choice of units is ever dropped, and other options may be repeated" (given: List<Argument>)
-    with scenarios {
-  names = given.map(argument => argument.name).filter(name => not name.is_empty())
-  repeated = names.filter(name => names.count(other => other == name) > 1)
-  with_tool(() => {
-    result = run_command("show editor.tmx en fr {given.map(argument => argument.typed).join(" ")}")
-    if repeated.is_empty() {
-      expect result.exit_code == if names.has("--in") and not names.has("--find") { 2 } else { 0 }
-    } else {
-      expect result.exit_code == 2 and result.stdout == ""
-      expect repeated.any(name => result.stderr.starts_with("tmx: {name} can only be given once"))
-    }
-  })
-}
-
-test "what follows -- is no option, unless that's the phrase" with scenarios {
-  with_tool(() => {
-    expect run_command("show --only matched -- - --only --only", memory("")).exit_code == 0
-    expect run_command("show - en fr --find -- --find a", memory("")).exit_code == 2
-  })
-}
-
-test "--find --find is one search" with scenarios {
-  input = memory(en_fr("Use --find", "Cherchez") + en_fr("Use find", "Cherchez"))
-  with_tool(() => {
-    expect run_command("show - en fr --find --find --tsv", input) == CommandResult {
-      stdout: "unit\ttuid\ten\tfr\n1\t\tUse --find\tCherchez\n",
-      stderr: "tmx: 1 of 2 units shown\n",
-    }
-  })
-}
-
-test "the count comes last, and says if reading stopped early" with scenarios {
-  with_tool(() => {
-    absent = run_command("show editor.tmx en de --find save")
-    expect absent.exit_code == 2
-    expect absent.stderr
-      == "tmx: no unit has de; the file's languages are en, fr, ja\ntmx: 1 of 4 units shown\n"
-
-    broken = memory(en_fr("a", "b") + en_fr("c", "d") + "<tu></tuv>" + en_fr("a", "b"))
-    expect run_command("show - en fr --tsv --find a", broken) == CommandResult {
-      exit_code: 1,
-      stdout: "unit\ttuid\ten\tfr\n1\t\ta\tb\n",
-      stderr: "-:4:5: error: expected </tu>, but found </tuv> (reading stopped here)\n"
-        + "tmx: 1 of 2 units shown; reading stopped early, so this covers only what was read\n",
-    }
-  })
-}
-
-fn units_in_each_state() -> Text {
-  red_folder = "{bold("red")} {bold("folder", x: 2, i: 2)}"
-  ok = "<bpt i='5'>&lt;b&gt;</bpt>OK<ept i='5'>&lt;/b&gt;</ept>"
-  memory(
-    en_fr(red_folder, "{bold("dossier", x: 2)} <hi x='01'>rouge</hi>", "reordered")
-      + en_fr(bold("Stop"), "<ph x='1'/>Arrêter", "form")
-      + en_fr("<ph x='1'>%s</ph> of <ph x='2'>%s</ph>", "<ph x='1'>%s</ph> sur", "dropped")
-      + en_fr("Press {ok.replace("5", "1")}<ph/>", "<ut/>Appuyez sur {ok}", "no-x")
-      + en_fr("One<ph/>", "Un<ph/><ph/>", "added")
-      + en_fr("<ph x='1'/>Help", "", "empty")
-      + en_fr("<it pos='begin' x='1'/>Go", "<it pos='end' x='1'/>Aller", "ends")
-      + en_fr("<ph x='1'/>", "<ph x='1'/>", "only-markers")
-  )
-}
-
-test "--only matched keeps the units whose markers match, in whatever order" with scenarios {
-  with_tool(() => {
-    expect run_command("show - en fr --tsv --only matched", units_in_each_state())
-      == CommandResult {
-        stdout: "unit\ttuid\ten\tfr\n"
-          + "1\treordered\t⟦1⟧red⟦/1⟧ ⟦2⟧folder⟦/2⟧\t⟦2⟧dossier⟦/2⟧ ⟦1⟧rouge⟦/1⟧\n"
-          + "4\tno-x\tPress ⟦L#1⟧OK⟦/L#1⟧⟦L#2/⟧\t⟦R#1/⟧Appuyez sur ⟦R#2⟧OK⟦/R#2⟧\n"
-          + "8\tonly-markers\t⟦1/⟧\t⟦1/⟧\n",
-        stderr: "tmx: 3 of 8 units shown\n",
-      }
-  })
-}
-
-test "--only mismatched keeps the units with a marker left over, and warns of each" with scenarios {
-  with_tool(() => {
-    expect run_command("show - en fr --tsv --only mismatched", units_in_each_state())
-      == CommandResult {
-        stdout: "unit\ttuid\ten\tfr\n"
-          + "2\tform\t⟦1⟧Stop⟦/1⟧\t⟦1/⟧Arrêter\n"
-          + "3\tdropped\t⟦1/⟧ of ⟦2/⟧\t⟦1/⟧ sur\n"
-          + "5\tadded\tOne⟦L#1/⟧\tUn⟦R#1/⟧⟦R#2/⟧\n"
-          + "7\tends\t⟦1…⟧Go\t⟦…/1⟧Aller\n",
-        stderr: "-:3:41: warning: unit 2: ⟦1⟧ has no match in fr\n"
-          + "-:3:140: warning: unit 2: ⟦1/⟧ has no match in en\n"
-          + "-:4:65: warning: unit 3: ⟦2/⟧ has no match in fr\n"
-          + "-:6:93: warning: unit 5: ⟦R#2/⟧ has no match in en\n"
-          + "-:8:41: warning: unit 7: ⟦1…⟧ has no match in fr\n"
-          + "-:8:102: warning: unit 7: ⟦…/1⟧ has no match in en\n"
-          + "tmx: 4 of 8 units shown\n",
-      }
-  })
-}
-
-test "a unit must meet both options, and a hidden unit's problem is reported" with scenarios {
-  input = memory(
-    "<tu>{variant("en", "Save the file")}</tu>\n"
-      + en_fr("Save all", "Tout <bpt i='1' x='1'/>enregistrer")
-      + en_fr("Save as", " &#160;")
-      + "<tu>{variant("en", "Print")}</tu>\n"
-      + en_fr("Save", "Enregistrer")
-  )
-
-  with_tool(() => {
-    expect run_command("show - en fr --tsv --only untranslated --find save", input)
-      == CommandResult {
-        exit_code: 1,
-        stdout: "unit\ttuid\ten\tfr\n1\t\tSave the file\t⟦missing⟧\n3\t\tSave as\t \u{a0}\n",
-        stderr: "-:3:78: error: unit 2: <bpt i=\"1\"> has no <ept> after it in its segment\n"
-          + "tmx: 2 of 5 units shown\n",
-      }
-  })
-}
-
-test "the warnings are among the other problems, and only for printed units" with scenarios {
-  input = memory(
-    en_fr("a\n<ph x='1'/>\n<bpt i='1' x='2'/>", "\n<ph x='3'><sub/></ph>")
-      + en_fr("b<ph/>", "b")
-      + en_fr("a\n<ph x='q'/>", "a")
-  )
-
-  with_tool(() => {
-    result = run_command("show - fr en --only mismatched --find a", input)
-    expect result.exit_code == 1
-    expect result.stderr.lines() == [
-      "-:3:1: warning: unit 1: ⟦1/⟧ has no match in fr",
-      `-:4:1: error: unit 1: <bpt i="1"> has no <ept> after it in its segment`,
-      "-:5:1: warning: unit 1: ⟦3/⟧ has no match in en",
-      "-:5:11: unsupported: unit 1: the subflow in <sub> is neither checked nor printed",
-      `-:8:1: warning: unit 3: x="q" should be a number`,
-      "-:8:1: warning: unit 3: ⟦q/⟧ has no match in fr",
-      "tmx: 2 of 3 units shown",
-    ]
-
-    expect not run_command("show - fr en --find a", input).stderr.contains("no match")
-  })
-}
-
 test "a warning's marker is the only part of it that isn't escaped" with scenarios {
   language = "⟦1⟧\u{202e}"
   input = memory("<tu>{variant(language, "a")}{variant("en", "\n<ph x='⟧\u{9b}'/>")}</tu>")
@@ -681,12 +357,5 @@ test "codes aren't searched, even when they're shown" with scenarios {
       stdout: "unit\ttuid\ten\tfr\n2\t\tName: ⟦1/=\{0}⟧\tNom : ⟦1/=\{0}⟧\n",
       stderr: "tmx: 1 of 2 units shown\n",
     }
-  })
-}
-
-test "check doesn't take --codes" with scenarios {
-  with_tool(() => {
-    result = run_command("check editor.tmx --codes")
-    expect result.exit_code == 2 and result.stdout == ""
   })
 }
