@@ -18,9 +18,15 @@ pub fn en_fr(english: Str, french: Str, id: Str? = none) -> Text {
   "{start}{variant("en", english)}{variant("fr", french)}</tu>\n"
 }
 
-pub fn bold(content: Str, x: Int = 1, i: Int = 1) -> Text {
-  "<bpt i='{i}' x='{x}'>&lt;b&gt;</bpt>{content}<ept i='{i}'>&lt;/b&gt;</ept>"
+// A standalone marker.
+pub fn ph(x: Int, code: Str) -> Text { "<ph x='{x}'>{code}</ph>" }
+
+// A pair whose codes are an HTML element's tags.
+pub fn tagged(name: Str, content: Str, x: Int = 1, i: Int = 1) -> Text {
+  "<bpt i='{i}' x='{x}'>&lt;{name}&gt;</bpt>{content}<ept i='{i}'>&lt;/{name}&gt;</ept>"
 }
+
+pub fn bold(content: Str, x: Int = 1, i: Int = 1) -> Text { tagged("b", content, x, i) }
 
 // Little-endian, with no byte-order mark.
 pub fn utf16(text: Str) -> List<u8> {
