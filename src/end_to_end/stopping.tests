@@ -1,0 +1,50 @@
+// What's printed when reading stops early, at broken XML or at bytes that can't be decoded.
+import server/scenarios { CommandResult, run_command }
+import ../main { with_tool }
+import ../samples { en_fr, memory, utf16, variant }
+
+test "a language isn't said to be absent from a file that wasn't read to its end" with scenarios {
+  input = memory("<tu>{variant("en", "a")}</tu>\n<tu></tuv>\n<tu>{variant("fr", "b")}</tu>")
+  stop = "-:3:5: error: expected </tu>, but found </tuv> (reading stopped here)\n"
+  with_tool(() => {
+    expect run_command("show - en fr", input).stderr
+      == stop + "tmx: no unit that was read has fr; their languages are en\n"
+    expect run_command("check -", input).stdout
+      == "en: 1 unit\n1 unit before reading stopped, 1 error, 0 unsupported, 0 warnings\n"
+  })
+}
+
+test "a download that's cut inside a character prints the units before the cut" with scenarios {
+  start = memory(en_fr("one", "un") + en_fr("two", "deux")).trim_suffix("</body></tmx>")
+    + "<tu><tuv xml:lang='fr'><seg>caf"
+  (input, encoding) =
+    each((concat([start, [0xc3]]), "UTF-8"), (concat([utf16(start), [0xe9]]), "UTF-16"))
+
+  stderr = "-:4:32: error: the bytes here aren't valid {encoding} (reading stopped here)\n"
+  with_tool(() => {
+    expect run_command("show - en fr --tsv", input) == CommandResult {
+      exit_code: 1,
+      stdout: "unit\ttuid\ten\tfr\n1\t\tone\tun\n2\t\ttwo\tdeux\n",
+      stderr,
+    }
+
+    expect run_command("check -", input) == CommandResult {
+      exit_code: 1,
+      stdout: "en: 2 units\nfr: 2 units\n"
+        + "2 units before reading stopped, 1 error, 0 unsupported, 0 warnings\n",
+      stderr,
+    }
+  })
+}
+
+test "a stray byte after </tmx> hides no unit, and doesn't pass" with scenarios {
+  input = concat([memory(en_fr("one", "un")), [0xff]])
+  with_tool(() => {
+    expect run_command("check -", input) == CommandResult {
+      exit_code: 1,
+      stdout: "en: 1 unit\nfr: 1 unit\n"
+        + "1 unit before reading stopped, 1 error, 0 unsupported, 0 warnings\n",
+      stderr: "-:3:14: error: the bytes here aren't valid UTF-8 (reading stopped here)\n",
+    }
+  })
+}
