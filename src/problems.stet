@@ -22,13 +22,17 @@ pub fn error(offset: Size, message: Str) -> Problem {
 }
 
 // A problem that ends the reading. The rest of the file goes unchecked, so it can't be a warning.
-pub type Stop { pub readonly problem: Problem }
+pub type Stop {
+  pub readonly problem: Problem,
+  // Reading reached the end of the text, and more might have helped.
+  pub readonly is_cut_off: Bool,
+}
   claim @problem.severity != :warning
 
-pub fn Stop.new(take problem: Problem) -> Stop {
+pub fn Stop.new(take problem: Problem, is_cut_off: Bool = false) -> Stop {
   proved require problem.severity != :warning
 
-  Stop { problem }
+  Stop { problem, is_cut_off }
 }
 
 pub spec fn has_error_at(problems: [Problem], offset: Int) -> Bool {

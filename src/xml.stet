@@ -8,6 +8,7 @@ import ./problems { Problem, Stop, are_warnings, error, keeps, unsupported, warn
 import ./source { Source }
 import ./tree { Tree }
 import ./xml_chars { spaces }
+import ./xml_cursor { Cursor }
 
 part xml_prolog
 
@@ -19,17 +20,16 @@ pub type Content = element(Tag) | text(Text, offset: Size)
 pub type Reader {
   pub readonly problems: List<Problem> = [],
   pub readonly file: read Source,
-  input: scan.Scanner,
+  input: Cursor,
   open_names: List<Str> = [],
   is_in_empty_tag: Bool = false,
   is_standalone: Bool = false,
   may_have_entities: Bool = false,  // The DOCTYPE could define some.
-  has_run_out: Bool = false,  // The text ended where more of it might have been read differently.
   pub readonly seen: ProofOnly<Tree> = proof_only(Tree {}),
 }
   claim every method { keeps(old @problems, @problems) }
 
-pub fn Reader.new(file: Source) -> Reader { Reader { file, input: scan.new(file.text) } }
+pub fn Reader.new(file: Source) -> Reader { Reader { file, input: Cursor(file.text) } }
 
 pub fn Reader.report(edit self, take problem: Problem) { @problems.push(problem) }
 
@@ -48,10 +48,10 @@ pub fn Reader.read_root(edit self) -> Tag {
 
   @read_prolog()
   if @input.is_at_end() {
-    fail Stop(error(@input.offset(), "the file has no root element"))
+    fail Stop(error(@input.offset(), "the file has no root element"), is_cut_off: true)
   }
 
-  if not @input.rest.starts_with("<") { fail @expected("a root element") }
+  if not @input.is_at("<") { fail @expected("a root element") }
   root = @read_start_tag()
   @seen = proof_only(@seen.after(:element(root)))
   root
@@ -73,18 +73,18 @@ fn Reader.read_content(edit self) -> Content? {
   }
 
   while @skip_comment() or @skip_instruction() {}
-  if @input.is_at_end() or @input.rest.starts_with("</") {
+  if @input.is_at_end() or @input.is_at("</") {
     @read_end_tag()
     return none
   }
 
   start = @input.offset()
-  if @eat("<![CDATA[") {
+  if @input.eat("<![CDATA[") {
     return :text(@read_until("]]>", start, "CDATA section"), start)
   }
 
-  if @input.rest.starts_with("<") { return :element(@read_start_tag()) }
-  offset = @input.text.bytes.skip(start, spaces)
+  if @input.is_at("<") { return :element(@read_start_tag()) }
+  offset = @file.text.bytes.skip(start, spaces)
   :text(@read_text(), offset)
 }
 
@@ -138,6 +138,7 @@ pub fn Reader.give_up(edit self, stop: Stop) {
   @problems.push(@problem_for(stop))
 }
 
+// If reading stopped only because undecodable bytes cut the text off, they're what's reported.
 fn Reader.problem_for(self, stop: Stop) -> Problem {
   // A stop is never made milder, and only undecodable bytes can move it.
   claim result.severity == :error or result.severity == stop.problem.severity
@@ -145,7 +146,8 @@ fn Reader.problem_for(self, stop: Stop) -> Problem {
     result.severity == stop.problem.severity and result.offset == stop.problem.offset
   }
 
-  cause = if @has_run_out and not @file.is_whole { @invalid_bytes() } else { stop.problem }
+  is_cut_off = stop.is_cut_off or @input.ends_in_token
+  cause = if is_cut_off and not @file.is_whole { @invalid_bytes() } else { stop.problem }
   Problem { ..cause, message: "{cause.message} (reading stopped here)" }
 }
 
@@ -174,7 +176,7 @@ fn Reader.read_start_tag(edit self) -> Tag {
   _ = @input.eat("<")
   name = @read_name("a name after < (write &lt; for the character)")
   attributes = @read_attributes()
-  @is_in_empty_tag = @eat("/>")
+  @is_in_empty_tag = @input.eat("/>")
   if not @is_in_empty_tag {
     @read_exactly(">")
     @open_names.push(name)
@@ -189,27 +191,29 @@ fn Reader.read_end_tag(edit self) {
   if not @input.eat("</") { fail @expected("</{open_name}>") }
   name = @read_name("a name after </")
   if name != open_name {
-    if @input.is_at_end() and open_name.starts_with(name) { @has_run_out = true }
-    fail Stop(error(offset, "expected </{open_name}>, but found </{name}>"))
+    // More text could turn `</se` into `</seg>`, but nothing could mend `</x`.
+    is_cut_off = @input.is_at_end() and open_name.starts_with(name)
+    fail Stop(error(offset, "expected </{open_name}>, but found </{name}>"), is_cut_off)
   }
 
-  @input.skip_while(spaces)
+  @input.skip_spaces()
   @read_exactly(">")
 }
 
 fn Reader.read_attributes(edit self) -> Map<Str, Text> {
   var attributes = Map<Str, Text>()
-  while not @input.eat_while(spaces).is_empty() and @is_at_name() {
+  while @input.eat_spaces() and @is_at_name() {
     offset = @input.offset()
     name = @read_name("an attribute")
     if attributes.has(name) {
-      if @input.is_at_end() { @has_run_out = true }
-      fail Stop(error(offset, "the attribute {name} is given twice"))
+      // More text could turn a second `creationtool` into `creationtoolversion`.
+      is_cut_off = @input.is_at_end()
+      fail Stop(error(offset, "the attribute {name} is given twice"), is_cut_off)
     }
 
-    @input.skip_while(spaces)
+    @input.skip_spaces()
     @read_exactly("=")
-    @input.skip_while(spaces)
+    @input.skip_spaces()
     attributes[name] = @read_value()
   }
 
@@ -220,7 +224,7 @@ const value_stops = ascii_set("\"'<&\t\n")
 
 // Returns the quote that will end the value.
 fn Reader.read_quote(edit self) -> Str {
-  quote = if @input.rest.starts_with("'") { "'" } else { "\"" }
+  quote = if @input.is_at("'") { "'" } else { "\"" }
   if not @input.eat(quote) { fail @expected("a value in quotes") }
   quote
 }
@@ -248,13 +252,13 @@ fn Reader.read_text(edit self) -> Text {
   var text = ""
   loop {
     text.add(@input.eat_until_one_of(text_stops))
-    if @input.rest.starts_with("]]>") {
+    if @input.is_at("]]>") {
       @problems.push(error(@input.offset(), "]]> has to be written as ]]&gt;"))
     }
 
     if @input.eat("]") {
       text.add("]")
-    } else if @input.rest.starts_with("&") {
+    } else if @input.is_at("&") {
       @read_reference(edit text)
     } else {
       return text
@@ -265,8 +269,8 @@ fn Reader.read_text(edit self) -> Text {
 fn Reader.read_reference(edit self, edit text: Text) {
   offset = @input.offset()
   _ = @input.eat("&")
-  starts_well = @is_at_name() or @input.rest.starts_with("#")
-  name = @input.eat_chars_while(char => char == '#' or xml_chars.can_continue_name(char))
+  starts_well = @is_at_name() or @input.is_at("#")
+  name = @input.eat_while(char => char == '#' or xml_chars.can_continue_name(char))
   is_reference = starts_well and @input.eat(";")
   if is_reference and xml_chars.resolve(name) is some(char) { return text.push_char(char) }
 
@@ -286,14 +290,14 @@ fn Reader.read_reference(edit self, edit text: Text) {
 
 // Skips what may come before and after the root element.
 fn Reader.skip_filler(edit self) {
-  @input.skip_while(spaces)
-  while @skip_comment() or @skip_instruction() { @input.skip_while(spaces) }
+  @input.skip_spaces()
+  while @skip_comment() or @skip_instruction() { @input.skip_spaces() }
 }
 
 // Returns whether there was one.
 fn Reader.skip_comment(edit self) -> Bool {
   start = @input.offset()
-  if not @eat("<!--") { return false }
+  if not @input.eat("<!--") { return false }
   comment = @read_until("-->", start, "comment")
   if comment.contains("--") or comment.ends_with("-") {
     @problems.push(error(start, "a comment can't contain --"))
@@ -305,23 +309,15 @@ fn Reader.skip_comment(edit self) -> Bool {
 // Skips a processing instruction, and returns whether there was one.
 fn Reader.skip_instruction(edit self) -> Bool {
   start = @input.offset()
-  if not @eat("<?") { return false }
+  if not @input.eat("<?") { return false }
   if @read_name("a name after <?").equals_no_case_ascii("xml") {
     @problems.push(error(start, "an XML declaration is <?xml, at the very start of the file"))
   }
 
-  if not @is_at("?>") { @read_spaces() }
+  if not @input.is_at("?>") { @read_spaces() }
   _ = @read_until("?>", start, "processing instruction")
   true
 }
-
-// Like the scanner's own tests, these say no to a token that the text ends in, but they note it.
-fn Reader.is_at(edit self, token: Str) -> Bool {
-  if @input.rest.size < token.size and token.starts_with(@input.rest) { @has_run_out = true }
-  @input.rest.starts_with(token)
-}
-
-fn Reader.eat(edit self, token: Str) -> Bool { @is_at(token) and @input.eat(token) }
 
 fn Reader.is_at_name(self) -> Bool {
   @input.peek() is some(char) and xml_chars.can_start_name(char)
@@ -329,29 +325,29 @@ fn Reader.is_at_name(self) -> Bool {
 
 fn Reader.read_name(edit self, description: Str) -> Str {
   if not @is_at_name() { fail @expected(description) }
-  @input.eat_chars_while(xml_chars.can_continue_name)
+  @input.eat_while(xml_chars.can_continue_name)
 }
 
 fn Reader.read_spaces(edit self) {
-  if @input.eat_while(spaces).is_empty() { fail @expected("a space") }
+  if not @input.eat_spaces() { fail @expected("a space") }
 }
 
 fn Reader.read_exactly(edit self, token: Str) {
-  if not @eat(token) { fail @expected(token) }
+  if not @input.eat(token) { fail @expected(token) }
 }
 
 // Reads past `end`, and returns what came before it.
 fn Reader.read_until(edit self, end: Str, start: Size, construct: Str) -> Str {
   content = @input.eat_until_text(end)
-  if not @eat(end) {
-    fail Stop(error(start, "this {construct} has no closing {end}"))
+  if not @input.eat(end) {
+    fail Stop(error(start, "this {construct} has no closing {end}"), is_cut_off: true)
   }
 
   content
 }
 
-fn Reader.expected(edit self, description: Str) -> Stop {
-  if @input.is_at_end() { @has_run_out = true }
-  ending = if @input.is_at_end() { ", but the file ends" } else { "" }
-  Stop(error(@input.offset(), "expected {description}{ending}"))
+fn Reader.expected(self, description: Str) -> Stop {
+  is_cut_off = @input.is_at_end()
+  ending = if is_cut_off { ", but the file ends" } else { "" }
+  Stop(error(@input.offset(), "expected {description}{ending}"), is_cut_off)
 }

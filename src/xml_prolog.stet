@@ -4,12 +4,12 @@ part of xml
 fn Reader.read_prolog(edit self) {
   if @file.encoding == :utf32 { fail unreadable_encoding(@file.encoding.title) }
 
-  if @input.rest.strip_prefix("<?xml")?.get(0) is some(next) and spaces.has(next) {
+  if @file.text.strip_prefix("<?xml")?.get(0) is some(next) and spaces.has(next) {
     @read_declaration()
   }
 
   @skip_filler()
-  if @is_at("<!DOCTYPE") { @skip_doctype() }
+  if @input.is_at("<!DOCTYPE") { @skip_doctype() }
   @skip_filler()
 }
 
@@ -82,24 +82,24 @@ fn Reader.skip_doctype(edit self) {
   @read_exactly("<!DOCTYPE")
   @read_spaces()
   _ = @read_name("the root element's name")
-  @input.skip_while(spaces)
+  @input.skip_spaces()
   @skip_external_id()
-  @input.skip_while(spaces)
+  @input.skip_spaces()
   if @input.eat("[") { @skip_subset(start) }
-  @input.skip_while(spaces)
+  @input.skip_spaces()
   @read_exactly(">")
 
   @problems.push(warning(start, "DTD validation is unsupported, so the DOCTYPE is ignored"))
 }
 
 fn Reader.skip_external_id(edit self) {
-  if @eat("PUBLIC") {
+  if @input.eat("PUBLIC") {
     @read_spaces()
     offset = @input.offset()
     if not @read_literal().bytes.all(xml_chars.can_be_in_public_id) {
       @problems.push(error(offset, "this public identifier has a character that it can't have"))
     }
-  } else if not @eat("SYSTEM") {
+  } else if not @input.eat("SYSTEM") {
     return
   }
 
@@ -117,11 +117,11 @@ fn Reader.skip_subset(edit self, doctype_start: Size) {
   if @input.eat("]") { return }
   @may_have_entities = true
   first = @input.offset()
-  while not @eat("]") {
+  while not @input.eat("]") {
     if @input.peek() is some('"' | '\'') {
       _ = @read_literal()
     } else if @input.next() is none {
-      fail Stop(error(doctype_start, "this DOCTYPE has no closing >"))
+      fail Stop(error(doctype_start, "this DOCTYPE has no closing >"), is_cut_off: true)
     }
 
     @skip_filler()
