@@ -84,6 +84,22 @@ pub spec fn lacks_partner(markers: [Marker], at: Int) -> Bool {
     and every other in 0..markers.size { not are_partners(markers, at, other) }
 }
 
+// `partner` is this marker's entry in the answer of `find_partners`.
+pub fn Marker.is_unpaired(self, partner: Size?) -> Bool {
+  @role is :opener | :closer and partner is none
+}
+
+pub fn has_unpaired(markers: [Marker]) -> Bool {
+  claim result == any at in 0..markers.size { lacks_partner(markers, at) }
+
+  partners = find_partners(markers)
+  for at, marker in markers {
+    if marker.is_unpaired(partners[at]) { return true }
+  }
+
+  false
+}
+
 // Each opener or closer without a partner has an error at its own location.
 pub spec fn are_unpaired_reported(markers: [Marker], found: [Problem]) -> Bool {
   every at in 0..markers.size {
@@ -104,7 +120,7 @@ pub fn report_unpaired(markers: [Marker]) -> List<Problem> {
   partners = find_partners(markers)
   var found = List<Problem>()
   for at, marker in markers {
-    if marker.role is :opener | :closer and partners[at] is none {
+    if marker.is_unpaired(partners[at]) {
       found.push(error(marker.offset, unpaired_message(marker)))
     }
   }

@@ -93,7 +93,7 @@ pub fn passage(segment: Segment, side: Side, with_codes: Bool) -> Text {
 
     printed.add_text(segment.text[position..marker.position])
     position = marker.position
-    is_unpaired = marker.role is :opener | :closer and partners[at] is none
+    is_unpaired = marker.is_unpaired(partners[at])
     prove is_unpaired == lacks_partner(segment.markers, at)
     code: Str = if with_codes { marker.code } else { "" }
     printed.add_marker(marker.role, marker_labels[at], is_unpaired, code)

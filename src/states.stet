@@ -1,6 +1,6 @@
 // Matches off the markers of two passages, and says from that what state their unit is in.
 import unicode
-import ./markers { Marker, Number, Role, find_partners, lacks_partner }
+import ./markers { Marker, Number, Role, find_partners, has_unpaired, lacks_partner }
 import ./segments { Segment }
 
 pub type State = untranslated | mismatched | matched
@@ -93,7 +93,7 @@ fn is_blank(segment: Segment) -> Bool {
 fn has_left_over(own: [Marker], other: [Marker]) -> Bool {
   claim result == any at in 0..own.size { is_left_over(own, other, at) }
 
-  not markers.report_unpaired(own).is_empty() or not find_unmatched(own, other).is_empty()
+  has_unpaired(own) or not find_unmatched(own, other).is_empty()
 }
 
 // Returns the indexes of the markers and pairs in `own` that find no free match in `other`. A
@@ -110,7 +110,7 @@ fn kinds_of(placed: [Marker]) -> List<Kind?> {
   partners = find_partners(placed)
   var kinds = List<Kind?>()
   for at, marker in placed {
-    takes_no_part = marker.role == :closer or (marker.role == :opener and partners[at] is none)
+    takes_no_part = marker.role == :closer or marker.is_unpaired(partners[at])
     kinds.push(if takes_no_part { none } else { Kind { form: marker.role, x: marker.x } })
   }
 
