@@ -1,11 +1,7 @@
-import ./source
-import ./xml
+import ./segments { segment_of }
 
 fn printed(content: Str, side: Side, with_codes: Bool = false) -> Text {
-  file = source.decode("<seg>{content}</seg>".bytes)
-  var reader = xml.Reader(file)
-  _ = reader.read_root()
-  passage(segments.read_segment(edit reader), side, with_codes)
+  passage(segment_of(content), side, with_codes)
 }
 
 test "labels follow x when a translation reorders its pairs and reuses their i" {

@@ -27,10 +27,3 @@ pub fn tagged(name: Str, content: Str, x: Int = 1, i: Int = 1) -> Text {
 }
 
 pub fn bold(content: Str, x: Int = 1, i: Int = 1) -> Text { tagged("b", content, x, i) }
-
-// Little-endian, with no byte-order mark.
-pub fn utf16(text: Str) -> List<u8> {
-  var bytes = List<u8>()
-  for unit in text.to_utf16() { bytes.put_le16(unit) }
-  bytes
-}

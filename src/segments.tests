@@ -1,6 +1,6 @@
 import ./source
 
-// Reads a segment whose content begins on line 2.
+// Reads a segment whose content begins on line 2, and describes its problems.
 fn parse(content: Str) -> (Segment, List<Text>) {
   file = source.decode("<seg\n>{content}</seg>".bytes)
   var reader = xml.Reader(file)
@@ -9,6 +9,8 @@ fn parse(content: Str) -> (Segment, List<Text>) {
   reader.finish()
   (segment, problems.describe(reader.problems, file.text).map(line => line.text))
 }
+
+pub fn segment_of(content: Str) -> Segment { parse(content).0 }
 
 test "text keeps its spaces, and native codes aren't part of it" {
   (segment, found) = parse(` a  <bpt i="1" x="2">&lt;b></bpt>é<!-- c --> <ept i="1">&lt;/b></ept> `)
@@ -71,7 +73,9 @@ test problems_in {
   "<ph><hi/></ph>"                    => "2:6: error: <hi> isn't allowed in <ph>"
 }
 
-fn codes_in(content: Str) -> List<Text> { parse(content).0.markers.map(marker => copy marker.code) }
+fn codes_in(content: Str) -> List<Text> {
+  segment_of(content).markers.map(marker => copy marker.code)
+}
 
 test codes_in {
   "<ph>a</ph><ut>b</ut><it pos='end'>c</it><it>d</it>" => ["a", "b", "c", "d"]

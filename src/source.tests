@@ -1,4 +1,5 @@
-fn utf16_bytes(text: Str, order: ByteOrder) -> List<u8> {
+// Adds no byte-order mark.
+pub fn utf16_bytes(text: Str, order: ByteOrder = :little_endian) -> List<u8> {
   var bytes = List<u8>()
   for unit in text.to_utf16() {
     match order {

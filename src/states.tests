@@ -1,22 +1,14 @@
-import ./source
-import ./xml
-
-fn parse(content: Str) -> Segment {
-  file = source.decode("<seg>{content}</seg>".bytes)
-  var reader = xml.Reader(file)
-  _ = reader.read_root()
-  segments.read_segment(edit reader)
-}
+import ./segments { segment_of }
 
 fn state(left: Str, right: Str) -> State {
-  (a, b) = (parse(left), parse(right))
+  (a, b) = (segment_of(left), segment_of(right))
   forward = state_of(a, b)
   expect state_of(b, a) == forward
   forward
 }
 
 test "a unit is untranslated if a passage is missing, whatever the other has" {
-  other = parse(each("a", "<ph/>", "<bpt i='1'/>"))
+  other = segment_of(each("a", "<ph/>", "<bpt i='1'/>"))
   expect state_of(none, other) == :untranslated and state_of(other, none) == :untranslated
   expect state_of(none, none) == :untranslated
 }
@@ -43,7 +35,7 @@ test state {
 }
 
 fn unmatched(own: Str, other: Str) -> List<Size> {
-  find_unmatched(parse(own).markers, parse(other).markers)
+  find_unmatched(segment_of(own).markers, segment_of(other).markers)
 }
 
 test unmatched {

@@ -1,4 +1,5 @@
-import ./samples { example, header, memory, utf16, variant }
+import ./samples { example, header, memory, variant }
+import ./source { utf16_bytes }
 
 // Returns a line for each unit, and then one for each problem.
 fn outline(document: [u8]) -> List<Text> {
@@ -218,8 +219,8 @@ test "undecodable bytes end the file where they are, and are the reason that's g
       expect (before, outline(damaged)) == (before, kept + [bytes_error(before, "UTF-8")])
     }
 
-    start = utf16(before)
-    for damaged in [concat([start, ['a']]), concat([start, [0, 0xdc], utf16(after)])] {
+    start = utf16_bytes(before)
+    for damaged in [concat([start, ['a']]), concat([start, [0, 0xdc], utf16_bytes(after)])] {
       expect (before, outline(damaged)) == (before, kept + [bytes_error(before, "UTF-16")])
     }
   }

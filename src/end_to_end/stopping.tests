@@ -1,7 +1,8 @@
 // What's printed when reading stops early, at broken XML or at bytes that can't be decoded.
 import server/scenarios { CommandResult, run_command }
 import ../main { with_tool }
-import ../samples { en_fr, memory, utf16, variant }
+import ../samples { en_fr, memory, variant }
+import ../source { utf16_bytes }
 
 test "a language isn't said to be absent from a file that wasn't read to its end" with scenarios {
   input = memory("<tu>{variant("en", "a")}</tu>\n<tu></tuv>\n<tu>{variant("fr", "b")}</tu>")
@@ -18,7 +19,7 @@ test "a download that's cut inside a character prints the units before the cut" 
   start = memory(en_fr("one", "un") + en_fr("two", "deux")).trim_suffix("</body></tmx>")
     + "<tu><tuv xml:lang='fr'><seg>caf"
   (input, encoding) =
-    each((concat([start, [0xc3]]), "UTF-8"), (concat([utf16(start), [0xe9]]), "UTF-16"))
+    each((concat([start, [0xc3]]), "UTF-8"), (concat([utf16_bytes(start), [0xe9]]), "UTF-16"))
 
   stderr = "-:4:32: error: the bytes here aren't valid {encoding} (reading stopped here)\n"
   with_tool(() => {
