@@ -30,39 +30,6 @@ test "what follows a split marker wraps as usual" {
   expect wrap(`⟦1=abcde⟦\t⟧⟧ fghi`, 8) == ["⟦1=abcde", `⟦\t⟧⟧ `, "fghi"]
 }
 
-table Piece | text: Str {
-  letter    | "a"
-  space     | " "
-  wide      | "日"
-  accent    | "\u{301}"
-  family    | "👨\u{200d}👩\u{200d}👧"
-  marker    | "⟦/12⟧"
-  newline   | `⟦\n⟧`
-}
-
-type Width = Int where 5 <= it <= 12
-type WideWidth = Int where 12 <= it <= 24
-
-test "lines fit, and no marker that fits is split" (pieces: List<Piece>, width: Width) {
-  for line in wrap(pieces.map(piece => piece.text).join(""), width) {
-    expect unicode.display_width(line) <= width
-    expect line.count("⟦") == line.count("⟧")
-  }
-}
-
-test "no marker that fits is split at an escape in its code" (
-  before: List<Piece>,
-  after: List<Piece>,
-  width: WideWidth,
-) {
-  marker = `⟦1=⟦\n⟧ 日a⟧`
-  (start, end) = (before.map(piece => piece.text).join(""), after.map(piece => piece.text).join(""))
-  for line in wrap("{start}{marker}{end}{marker}", width) {
-    expect unicode.display_width(line) <= width
-    expect line.count("⟦") == line.count("⟧")
-  }
-}
-
 test "no character on either side splits a marker that fits, or keeps a line from ending" {
   for code in 0..0x2_0000 {
     char = Char.of(u32(code)) else continue
@@ -73,31 +40,43 @@ test "no character on either side splits a marker that fits, or keeps a line fro
   }
 }
 
-// Unicode joins each of the signs to what's before it, and the reph to what's after it.
-table Neighbor | text: Str {
-  letter       | "ক"
-  space        | " "
-  accent       | "\u{301}"
-  narrow_sign  | "\u{947}"
-  vowel_sign   | "\u{9c7}"
-  skin_tone    | "\u{1f3fd}"
-  joiner       | "\u{200d}"
-  reph         | "\u{d4e}"
-  marker       | "⟦/12⟧"
-  coded        | "⟦1=\u{d4e}⟦\\t⟧\u{9c7}\u{d4e}⟧"
-  escape       | `⟦\u202E⟧`
-  newline      | `⟦\n⟧`
+// Unicode joins each of the signs to what's before it, and the reph to what's after it. A run of
+// the pieces that `can_pile_up` may be one grapheme that's wider than a line.
+table Piece   | text: Str                        | can_pile_up: Bool {
+  letter      | "a"                              | false
+  bengali     | "ক"                              | false
+  space       | " "                              | false
+  wide        | "日"                             | false
+  accent      | "\u{301}"                        | false
+  family      | "👨\u{200d}👩\u{200d}👧"         | false
+  marker      | "⟦/12⟧"                          | false
+  coded_break | `⟦1=⟦\n⟧ 日a⟧`                   | false
+  coded_signs | "⟦1=\u{d4e}⟦\\t⟧\u{9c7}\u{d4e}⟧" | false
+  escape      | `⟦\u202E⟧`                       | false
+  newline     | `⟦\n⟧`                           | false
+  narrow_sign | "\u{947}"                        | true
+  vowel_sign  | "\u{9c7}"                        | true
+  skin_tone   | "\u{1f3fd}"                      | true
+  joiner      | "\u{200d}"                       | true
+  reph        | "\u{d4e}"                        | true
 }
 
-type FittingWidth = Int where 11 <= it <= 16
-
-test "whatever is joined to them, markers stay whole and line breaks end their lines" (
-  pieces: List<Neighbor>,
-  width: FittingWidth,
+test "lines fit, markers that fit stay whole, and line breaks end their lines" (
+  before: List<Piece>,
+  after: List<Piece>,
 ) {
-  for line in wrap(pieces.map(piece => piece.text).join(""), width) {
-    expect unicode.display_width(line) <= width or unicode.grapheme_count(line) == 1
-    expect line.count("⟦") == line.count("⟧")
-    expect not line.trim_suffix(`⟦\n⟧`).contains(`⟦\n⟧`)
+  drawn = each(before + after, before + [Piece.coded_break] + after + [Piece.coded_break])
+  pieces = each(drawn, drawn.filter(piece => not piece.can_pile_up))
+  may_pile_up = pieces.any(piece => piece.can_pile_up)
+  for width in 5..=24 {
+    fitting = pieces.map(piece => piece.text).filter(text => unicode.display_width(text) <= width)
+    for line in wrap(fitting.join(""), width) {
+      expect unicode.display_width(line) <= width
+        or (may_pile_up and unicode.grapheme_count(line) == 1)
+      expect line.count("⟦") == line.count("⟧")
+
+      // A line break in a code isn't the text's own, and ends no line.
+      expect not line.replace(Piece.coded_break.text, "⟦1⟧").trim_suffix(`⟦\n⟧`).contains(`⟦\n⟧`)
+    }
   }
 }
