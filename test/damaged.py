@@ -12,7 +12,8 @@ import sys
 from xml.etree import ElementTree
 from xml.parsers import expat
 
-LANGUAGE = '{http://www.w3.org/XML/1998/namespace}lang'
+from helpers import expected_rows, plain_text, tsv_passages
+
 MEMORY = '''<?xml version="1.0" encoding="UTF-8" standalone="no"?>
 <!-- a comment --><?target data?>
 <!DOCTYPE tmx PUBLIC "-//LISA//EN" 'tmx14.dtd' [ <!-- c --> ]>
@@ -42,29 +43,6 @@ def damage(document, rng):
         insertion = rng.choice(INSERTIONS) if rng.random() < 0.7 else b''
         document = document[:at] + insertion + document[at + rng.choice([0, 0, 1, 2, 5]):]
     return document
-
-
-def text_of(element):
-    """The text of a <seg> or a <hi>, without its native codes."""
-    return (element.text or '') + ''.join(
-        (text_of(child) if child.tag == 'hi' else '') + (child.tail or '') for child in element)
-
-
-def expected_rows(root):
-    for unit in root.iter('tu'):
-        texts = {}
-        for tuv in unit.iter('tuv'):
-            language = tuv.get(LANGUAGE) or tuv.get('lang')
-            texts.setdefault(language.strip().lower(), text_of(tuv.find('seg')))
-        yield [texts.get('en'), texts.get('fr')]
-
-
-def plain_text(printed):
-    """Removes the markers, and undoes the escapes."""
-    if printed == '⟦missing⟧':
-        return None
-    return re.sub('⟦(.*?)⟧', lambda m: m[1].encode().decode('unicode_escape') * (m[1][0] == '\\'),
-                  printed)
 
 
 def check_unsupported(document, messages):
@@ -105,7 +83,7 @@ def passes(document):
         root = ElementTree.fromstring(document)
     except (ElementTree.ParseError, LookupError) as error:
         sys.exit(f'{document} passed, but expat says: {error}')
-    rows = [line.split('\t')[2:] for line in result.stdout.decode().split('\n')[1:-1]]
+    rows = tsv_passages(result.stdout.decode())
     assert [[plain_text(cell) for cell in row] for row in rows] == list(expected_rows(root)), document
     return True
 
