@@ -78,3 +78,29 @@ test "a missing language hides neither a problem nor an error's exit code" with 
     expect partial.exit_code == 2 and partial.stderr.contains("unsupported: unit 1: the subflow")
   })
 }
+
+test "check lists tags that differ in case as one, and fr-FR apart from fr" with scenarios {
+  input = `<!DOCTYPE tmx SYSTEM "tmx14.dtd">` + memory(
+    "<tu>{variant("EN", "one")}{variant("fr", "un")}</tu>"
+      + "<tu>{variant("en", "two")}{variant("fr-FR", "deux")}</tu>"
+  )
+
+  with_tool(() => {
+    expect run_command("check -", input) == CommandResult {
+      stdout: "en: 2 units\nfr: 1 unit\nfr-fr: 1 unit\n"
+        + "2 units in all, 0 errors, 0 unsupported, 1 warning\n",
+      stderr: "-:1:1: warning: DTD validation is unsupported, so the DOCTYPE is ignored\n",
+    }
+  })
+}
+
+test "en doesn't choose en-US" with scenarios {
+  input = memory("<tu>{variant("en-US", "Save")}{variant("fr", "Garder")}</tu>")
+  with_tool(() => {
+    expect run_command("show - en fr --tsv", input) == CommandResult {
+      exit_code: 2,
+      stdout: "unit\ttuid\ten\tfr\n1\t\t⟦missing⟧\tGarder\n",
+      stderr: "tmx: no unit has en; the file's languages are en-us, fr\n",
+    }
+  })
+}

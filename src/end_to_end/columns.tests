@@ -67,3 +67,18 @@ test "a vowel sign neither splits the marker before it nor joins a line break" w
       == `"⟦L#1/⟧" │ "⟦R#1/⟧"`
   })
 }
+
+test "the last width counts, and a marker that's wider may be split in an escape" with scenarios {
+  input = memory("<tu>{variant("en", ph(1, "abc\tde") + "f")}{variant("ja", "日本語の文")}</tu>")
+  stdout = [
+    `en         │ ja`,
+    `── 1 ──────────────────`,
+    `"⟦1/=abc⟦" │ "日本語の"`,
+    `"\t⟧de⟧f"  │ "文"`,
+    "",
+  ].join("\n")
+
+  with_tool(() => {
+    expect run_command("show - en ja --codes -w 100 -w 23", input) == CommandResult { stdout }
+  })
+}

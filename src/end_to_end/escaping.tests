@@ -1,7 +1,7 @@
 // A file can't send commands to the terminal, or imitate the program's own output.
 import server/scenarios { CommandResult, run_command }
 import ../main { with_tool }
-import ../samples { memory, variant }
+import ../samples { en_fr, memory, variant }
 
 test "nothing in a file reaches the terminal as a control character" with scenarios {
   attack = "\u{9b}2J\u{1b}[2J\u{202e}"
@@ -35,5 +35,14 @@ test "a warning's marker is the only part of it that isn't escaped" with scenari
       `-:3:1: warning: unit 1: ⟦%E2%9F%A7%C2%9B/⟧ has no match in ⟦\u27E6⟧1⟦\u27E7⟧⟦\u202E⟧`,
       "tmx: 1 of 1 units shown",
     ]
+  })
+}
+
+test "controls, direction marks and brackets are spelled out in text and in codes" with scenarios {
+  input = memory(en_fr(" a\r\nb&#13;\t⟦1⟧ ", "<ph x='1'>⟧\n</ph>&#x202E;c"))
+  (english, french) = (` a⟦\n⟧b⟦\r⟧⟦\t⟧⟦\u27E6⟧1⟦\u27E7⟧ `, `⟦1/=⟦\u27E7⟧⟦\n⟧⟧⟦\u202E⟧c`)
+  with_tool(() => {
+    expect run_command("show - en fr --tsv --codes", input)
+      == CommandResult { stdout: "unit\ttuid\ten\tfr\n1\t\t{english}\t{french}\n" }
   })
 }

@@ -39,13 +39,44 @@ test "a download that's cut inside a character prints the units before the cut" 
 }
 
 test "a stray byte after </tmx> hides no unit, and doesn't pass" with scenarios {
-  input = concat([memory(en_fr("one", "un")), [0xff]])
+  whole = memory(en_fr("one", "un"))
+  (input, encoding) =
+    each((concat([whole, [0xff]]), "UTF-8"), (concat([utf16_bytes(whole), ['x']]), "UTF-16"))
+
   with_tool(() => {
     expect run_command("check -", input) == CommandResult {
       exit_code: 1,
       stdout: "en: 1 unit\nfr: 1 unit\n"
         + "1 unit before reading stopped, 1 error, 0 unsupported, 0 warnings\n",
-      stderr: "-:3:14: error: the bytes here aren't valid UTF-8 (reading stopped here)\n",
+      stderr: "-:3:14: error: the bytes here aren't valid {encoding} (reading stopped here)\n",
+    }
+  })
+}
+
+test "a search keeps what it found before a stop, and finds nothing after it" with scenarios {
+  input = memory(
+    en_fr("one", "un") + en_fr("two", "deux") + en_fr("1 < 2", "x") + en_fr("one more", "encore")
+  )
+
+  with_tool(() => {
+    expect run_command("show - en fr --tsv --find one", input) == CommandResult {
+      exit_code: 1,
+      stdout: "unit\ttuid\ten\tfr\n1\t\tone\tun\n",
+      stderr: "-:4:32: error: expected a name after < (write &lt; for the character)"
+        + " (reading stopped here)\n"
+        + "tmx: 1 of 2 units shown; reading stopped early, so this covers only what was read\n",
+    }
+  })
+}
+
+test "a file that declares ISO-8859-1 is refused, even once its bytes are UTF-8" with scenarios {
+  input = `<?xml version="1.0" encoding="ISO-8859-1"?>` + memory(en_fr("coffee", "café"))
+  with_tool(() => {
+    expect run_command("check -", input) == CommandResult {
+      exit_code: 3,
+      stdout: "0 units before reading stopped, 0 errors, 1 unsupported, 0 warnings\n",
+      stderr: "-:1:1: unsupported: the encoding ISO-8859-1 can't be read; "
+        + "convert the file to UTF-8 (reading stopped here)\n",
     }
   })
 }

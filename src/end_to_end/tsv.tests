@@ -1,7 +1,7 @@
 // How `show` lays passages out with --tsv.
 import server/scenarios { CommandResult, run_command }
 import ../main { with_tool }
-import ../samples { en_fr, memory }
+import ../samples { en_fr, memory, variant }
 
 test "--tsv prints each unit on one line" with scenarios {
   stdout = "unit\ttuid\tja\ten\n"
@@ -32,5 +32,25 @@ test "--tsv spells out a quote that would begin a field, and no other" with scen
   with_tool(() => {
     expect run_command("show - en fr --tsv", input) == CommandResult { stdout }
     expect not run_command("show - en fr", input).stdout.contains("u0022")
+  })
+}
+
+test "rows stay aligned past reordered, absent and repeated variants" with scenarios {
+  french = `<bpt i="1" x="02"/>c<bpt i="2" x="1"/>b<ept i="01"/>a<ept i="2"/>`
+  english = `<bpt i="1" x="1"/>a<bpt i="2" x="2"/>b<ept i="1"/>c<ept i="2"/>`
+  input = memory(
+    "<tu>{variant("fr", french)}{variant("en", english)}</tu>\n"
+      + "<tu>{variant("de", "nur")}</tu>\n"
+      + "<tu>{variant("en", "car")}{variant("fr", "auto")}\n{variant("FR", "voiture")}</tu>"
+  )
+
+  with_tool(() => {
+    expect run_command("show - en fr --tsv", input) == CommandResult {
+      stdout: "unit\ttuid\ten\tfr\n"
+        + "1\t\t⟦1⟧a⟦2⟧b⟦/1⟧c⟦/2⟧\t⟦2⟧c⟦1⟧b⟦/2⟧a⟦/1⟧\n"
+        + "2\t\t⟦missing⟧\t⟦missing⟧\n"
+        + "3\t\tcar\tauto\n",
+      stderr: "-:5:1: warning: unit 3: only the unit's first fr variant is printed\n",
+    }
   })
 }
