@@ -307,7 +307,7 @@ fn Reader.skip_comment(edit self) -> Bool {
 }
 
 // Skips a processing instruction, and returns whether there was one.
-fn Reader.skip_instruction(edit self) -> Bool {
+inline fn Reader.skip_instruction(edit self) -> Bool {
   start = @input.offset()
   if not @input.eat("<?") { return false }
   if @read_name("a name after <?").equals_no_case_ascii("xml") {
@@ -319,7 +319,7 @@ fn Reader.skip_instruction(edit self) -> Bool {
   true
 }
 
-fn Reader.is_at_name(self) -> Bool {
+inline fn Reader.is_at_name(self) -> Bool {
   @input.peek() is some(char) and xml_chars.can_start_name(char)
 }
 
@@ -332,7 +332,7 @@ fn Reader.read_spaces(edit self) {
   if not @input.eat_spaces() { fail @expected("a space") }
 }
 
-fn Reader.read_exactly(edit self, token: Str) {
+inline fn Reader.read_exactly(edit self, token: Str) {
   if not @input.eat(token) { fail @expected(token) }
 }
 

@@ -1,5 +1,8 @@
 // A place in the text of an XML file. It keeps its scanner private, so that `is_at` and `eat` are
 // the only ways to test for a token, and no test can overlook one that the text ends in.
+//
+// The `inline` functions here and in xml.stet run for every tag, where a call would slow the
+// reading.
 import scan
 import ./xml_chars { spaces }
 
@@ -14,30 +17,38 @@ pub type Cursor {
 pub fn Cursor.new(text: Str) -> Cursor { Cursor { scanner: scan.new(text) } }
 
 // If the text ends partway through the token, this returns false and sets `ends_in_token`.
-pub fn Cursor.is_at(edit self, token: Str) -> Bool {
-  rest = @scanner.rest
-  if rest.size >= token.size { return rest.starts_with(token) }
-  if not rest.is_empty() and token.starts_with(rest) { @ends_in_token = true }
-  false
+pub inline fn Cursor.is_at(edit self, token: Str) -> Bool {
+  @note_if_ends_in(token)
+  @scanner.rest.starts_with(token)
 }
 
-// Reads past the token if `is_at` finds it, and returns whether it did.
-pub fn Cursor.eat(edit self, token: Str) -> Bool { @is_at(token) and @scanner.eat(token) }
+// Does what `is_at` does, and reads past the token if it's there.
+pub inline fn Cursor.eat(edit self, token: Str) -> Bool {
+  @note_if_ends_in(token)
+  @scanner.eat(token)
+}
+
+inline fn Cursor.note_if_ends_in(edit self, token: Str) {
+  rest = @scanner.rest
+  if rest.size < token.size and not rest.is_empty() and token.starts_with(rest) {
+    @ends_in_token = true
+  }
+}
 
 pub fn Cursor.offset(self) -> Size { @scanner.offset() }
 
 pub fn Cursor.is_at_end(self) -> Bool { @scanner.is_at_end() }
 
-pub fn Cursor.peek(self) -> Char? { @scanner.peek() }
+pub inline fn Cursor.peek(self) -> Char? { @scanner.peek() }
 
 pub fn Cursor.next(edit self) -> Char? { @scanner.next() }
 
-pub fn Cursor.skip_spaces(edit self) { @scanner.skip_while(spaces) }
+pub inline fn Cursor.skip_spaces(edit self) { @scanner.skip_while(spaces) }
 
 // Returns whether there were any.
-pub fn Cursor.eat_spaces(edit self) -> Bool { not @scanner.eat_while(spaces).is_empty() }
+pub inline fn Cursor.eat_spaces(edit self) -> Bool { not @scanner.eat_while(spaces).is_empty() }
 
-pub fn Cursor.eat_while(edit self, accepts: fn(Char) -> Bool) -> Str {
+pub inline fn Cursor.eat_while(edit self, accepts: fn(Char) -> Bool) -> Str {
   @scanner.eat_chars_while(accepts)
 }
 
