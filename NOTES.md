@@ -46,7 +46,8 @@
   message lists those that there are.
 - The old `lang` attribute stands in for `xml:lang`, with a warning.
 - Of two variants of one language in a unit, the first is the passage, and the second gets a warning.
-- A unit that has neither of the chosen languages is printed like any other.
+- A unit that has neither of the chosen languages is printed like any other. Every language is
+  checked, whichever two are chosen.
 - A memory with no units passes, whichever languages are chosen.
 
 ### Markers and codes
@@ -54,6 +55,8 @@
   compared as text, and such an `x` is percent-encoded in its label. A blank one counts as missing.
 - An `ept` closes the latest `bpt` with its `i`, unless that's closed already. Using an `i` for two
   `bpt`s in a segment is an error, and using an `x` twice is a warning. Those two markers share a label.
+- Markers aren't paired in a part that's skipped or cut short. That part's own problem is reported
+  instead.
 - A marker with `x="missing"` gets a warning, and prints as `⟦missing⟧` inside its passage.
 - An `x` that only one language has isn't a problem, since a translation may drop formatting. It only
   gets a warning under `--only mismatched`, after any other problem at the same place.
